@@ -1,0 +1,22 @@
+# Notes
+
+## Open questions
+- **How is a saving predicted?** The spec doesn't say. We assume that each row will go on costing
+  what it cost in the last interval. So a growing ice sheet gets its workers a little late, and a
+  transfer just before a thaw may save less than was predicted.
+- **Is the saving judged for each worker, or for each deal?** For each deal, which may move several
+  workers, since one more worker often saves nothing where two do. The deal with the greatest saving
+  after costs is taken, so no worker rides along in a deal that would be better without it.
+- **Can a node be lost for good?** We assume not. A crashed node loses its memory and the calculation
+  in progress, and comes back with what it had saved. Nothing is replicated, so the others wait.
+- **What do the models compute?** The spec only calls them toys. Ours pass whole units of water
+  around, so that a lost or repeated message would show in the total.
+
+## Rules that must always hold
+1. Each worker serves one component at a time, and no component is left without a worker.
+2. Every row has one owner in each interval.
+3. Redistribution changes no cell value and no exchanged total.
+4. A worker is transferred only when the predicted saving over the remaining run exceeds the cost.
+5. No water is made or lost.
+6. Crashes and lost, late or repeated messages only cost time. The run still ends, with the same
+   allocations, exchanged totals and fields.
