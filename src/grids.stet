@@ -1,0 +1,104 @@
+// How one component's rows are divided among its workers. Each worker has a seat, and each seat has
+// a block of neighboring rows, which may be empty.
+import ./climate { Ticks }
+
+// The block of seat n runs from row `cuts[n]` up to row `cuts[n + 1]`.
+pub type Grid { pub readonly cuts: List<Size> }
+  claim @cuts.size >= 2 and @cuts[0] == 0
+  claim every later in 0..@cuts.size {
+    every earlier in 0..later { @cuts[earlier] <= @cuts[later] }
+  }
+
+// The rows from `first` up to, but not including, `end`.
+pub data Block { first: Size, end: Size }
+
+pub fn Block.has(self, row: Int) -> Bool { @first <= row < @end }
+
+pub fn Grid.seats(self) -> Size { @cuts.size - 1 }
+pub fn Grid.rows(self) -> Size { @cuts[@cuts.size - 1] }
+
+pub fn Grid.block(self, seat: Size) -> Block {
+  require seat < @seats()
+
+  Block { first: @cuts[seat], end: @cuts[seat + 1] }
+}
+
+pub fn Grid.owner(self, row: Size) -> Size {
+  require row < @rows()
+
+  // Every row is in the block of its owner, and in no other.
+  claim result < @seats()
+  claim every seat in 0..@seats() { @block(seat).has(row) == (seat == result) }
+
+  @cuts.partition_point(cut => cut <= row) - 1
+}
+
+// Returns how long an interval takes, which is the time of the slowest block.
+pub fn Grid.ticks(self, row_ticks: [Ticks]) -> Ticks {
+  require row_ticks.size == @rows()
+  claim every seat in 0..@seats() { row_ticks[@cuts[seat]..@cuts[seat + 1]].sum() <= result }
+  claim any seat in 0..@seats() { row_ticks[@cuts[seat]..@cuts[seat + 1]].sum() == result }
+
+  totals = List.filled_by(@seats(), seat => row_ticks[@cuts[seat]..@cuts[seat + 1]].sum())
+  totals.max() else panic("a grid has a seat")
+}
+
+// Counts the rows that have another seat in `next`.
+pub fn Grid.rows_moved(self, next: Grid) -> Size {
+  require next.rows() == @rows()
+
+  var moved = 0
+  for row in 0..@rows() {
+    if @owner(row) != next.owner(row) { moved += 1 }
+  }
+
+  moved
+}
+
+// Returns a grid whose slowest block is as fast as can be.
+pub fn balance(row_ticks: [Ticks], seats: Size) -> Grid {
+  require seats >= 1
+  claim result.seats() == seats and result.rows() == row_ticks.size
+
+  // No block can be faster than an even share or than its slowest row, and their sum is enough.
+  share = row_ticks.sum().ceil_div(seats)
+  slowest_row = row_ticks.max() else 0
+  var low = max(share, slowest_row), high = share + slowest_row
+  while low < high {
+    limit = low + (high - low) / 2
+    if fits(row_ticks, seats, limit) { high = limit } else { low = limit + 1 }
+  }
+
+  var cuts: List<Size> = [0], row = 0
+  for _ in 1..seats {
+    row = block_end(row_ticks, row, low)
+    cuts.push(row)
+  }
+
+  cuts.push(row_ticks.size)
+  Grid { cuts }
+}
+
+fn fits(row_ticks: [Ticks], seats: Size, limit: Int) -> Bool {
+  var row = 0
+  for _ in 0..seats {
+    row = block_end(row_ticks, row, limit)
+    if row == row_ticks.size { return true }
+  }
+
+  false
+}
+
+// Returns the end of the longest block that starts at `first` and takes no more than `limit`.
+fn block_end(row_ticks: [Ticks], first: Size, limit: Int) -> Size {
+  require first <= row_ticks.size
+  claim first <= result <= row_ticks.size
+
+  var total = 0
+  for row in first..row_ticks.size {
+    total += row_ticks[row]
+    if total > limit { return row }
+  }
+
+  row_ticks.size
+}
