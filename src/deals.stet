@@ -1,0 +1,126 @@
+// The terms on which workers are lent. Each component offers a quote for every size of crew that it
+// would work with, and one quote from each offer makes a deal.
+import ./climate { Amount, Ticks }
+import ./components { Component, Trio, trio }
+import ./grids { Grid, balance }
+
+pub type Policy =
+  | lend     // lend workers and reshape grids
+  | reshape  // only move rows within a component
+  | fixed    // keep the first allocation
+
+// How long a component pauses for each worker that joins it, and each row that changes owner.
+pub data Prices { worker: Amount, row: Amount }
+
+// On this grid, an interval is predicted to take `ticks`, after one `pause` to change over.
+pub data Quote { grid: Grid, ticks: Ticks, pause: Ticks }
+
+// `stay` is the quote for changing nothing.
+pub data Offer { stay: Quote, changes: List<Quote> }
+
+// The saving is for the whole of the remaining run.
+pub data Deal { quotes: Trio<Quote>, saving: Int, cost: Int }
+
+pub fn quote(current: Grid, take grid: Grid, row_ticks: [Ticks], prices: Prices) -> Quote {
+  claim result.grid == old grid and result.ticks == result.grid.ticks(row_ticks)
+  claim result.pause
+    == prices.worker * max(result.grid.seats() - current.seats(), 0)
+      + prices.row * current.rows_moved(result.grid)
+
+  joining = max(grid.seats() - current.seats(), 0)
+  pause = prices.worker * joining + prices.row * current.rows_moved(grid)
+  ticks = grid.ticks(row_ticks)
+  Quote { grid, ticks, pause }
+}
+
+// `row_ticks` is what each row was measured to take, and `workers` counts those of all components.
+pub fn offer(
+  grid: Grid,
+  row_ticks: [Ticks],
+  workers: Size,
+  policy: Policy,
+  prices: Prices,
+) -> Offer {
+  sizes: List<Size> = match policy {
+    :lend => List.filled_by(workers - 2, at => at + 1)  // The other two keep a worker each.
+    :reshape => [grid.seats()]
+    :fixed => []
+  }
+
+  Offer {
+    stay: quote(grid, grid, row_ticks, prices),
+    changes: sizes.map(seats => quote(grid, balance(row_ticks, seats), row_ticks, prices)),
+  }
+}
+
+fn Offer.quotes(self) -> List<Quote> { [@stay] + @changes }
+
+// Returns the component that the others wait for. A tie goes to the first.
+pub fn slowest(offers: Trio<Offer>) -> Component {
+  ticks = trio(component => offers.at(component).stay.ticks)
+  if ticks.ocean >= max(ticks.air, ticks.ice) {
+    :ocean
+  } else if ticks.air >= ticks.ice {
+    :air
+  } else {
+    :ice
+  }
+}
+
+// The rule for a transfer: an interval lasts as long as its slowest component, and what the quotes
+// take off that, over the remaining intervals, has to exceed all of their pauses.
+pub spec fn pays(offers: Trio<Offer>, quotes: Trio<Quote>, remaining: Int) -> Bool {
+  before = max(offers.ocean.stay.ticks, max(offers.air.stay.ticks, offers.ice.stay.ticks))
+  after = max(quotes.ocean.ticks, max(quotes.air.ticks, quotes.ice.ticks))
+  (before - after) * remaining > quotes.ocean.pause + quotes.air.pause + quotes.ice.pause
+}
+
+pub spec fn was_offered(offers: Trio<Offer>, quotes: Trio<Quote>) -> Bool {
+  offers.ocean.includes(quotes.ocean)
+    and offers.air.includes(quotes.air)
+    and offers.ice.includes(quotes.ice)
+}
+
+spec fn Offer.includes(self, quoted: Quote) -> Bool { quoted == @stay or @changes.has(quoted) }
+
+// Returns the deal that saves the most after its cost, or none if no deal pays. Of equally good
+// deals, it takes one that transfers the fewest workers.
+pub fn settle(offers: Trio<Offer>, remaining: Size) -> Deal? {
+  claim if result is some(deal) {
+    was_offered(offers, deal.quotes) and pays(offers, deal.quotes, remaining)
+  }
+
+  // Nobody pauses for a change when the run is over, or for one that would slow it down.
+  claim if result is some(deal) {
+    remaining > 0 and every component: Component {
+      deal.quotes.at(component).ticks < offers.at(slowest(offers)).stay.ticks
+    }
+  }
+
+  sizes = trio(component => offers.at(component).stay.grid.seats())
+  workers = sizes.ocean + sizes.air + sizes.ice
+  current_ticks = offers.at(slowest(offers)).stay.ticks
+  air_quotes = offers.air.quotes()
+  ice_quotes = offers.ice.quotes().group_by(ice => ice.grid.seats())
+
+  var best: Deal? = none, best_gain = 0, best_transfers = 0
+  for ocean in offers.ocean.quotes() {
+    for air in air_quotes {
+      seats_left = Size.of(workers - ocean.grid.seats() - air.grid.seats()) else continue
+      fitting = ice_quotes.get(seats_left) else continue
+      for ice in fitting {
+        saving = (current_ticks - max(ocean.ticks, max(air.ticks, ice.ticks))) * remaining
+        cost = ocean.pause + air.pause + ice.pause
+        transfers = max(ocean.grid.seats() - sizes.ocean, 0)
+          + max(air.grid.seats() - sizes.air, 0)
+          + max(ice.grid.seats() - sizes.ice, 0)
+        if saving > cost and (saving - cost, -transfers) > (best_gain, -best_transfers) {
+          best = Deal { quotes: Trio { ocean, air, ice }, saving, cost }
+          (best_gain, best_transfers) = (saving - cost, transfers)
+        }
+      }
+    }
+  }
+
+  best
+}
