@@ -60,13 +60,24 @@ pub fn Roster.sizes(self) -> Trio<CrewSize> {
 
 pub fn Roster.post(self, worker: WorkerId) -> Post {
   require worker < @workers
+  claim never panics
   claim @crews.at(result.component).get(result.seat) == worker
 
-  for component in Component.all {
-    if @crews.at(component).find(worker) is some(seat) { return Post { component, seat } }
-  }
+  prove seats_held(@crews, worker) == 1
+  if @crews.ocean.find(worker) is some(seat) { return Post { component: :ocean, seat } }
+  if @crews.air.find(worker) is some(seat) { return Post { component: :air, seat } }
+  Post { component: :ice, seat: @crews.ice.find(worker) else panic("every worker has a seat") }
+}
 
-  panic("every worker has a seat")
+// A worker can only be found at its post.
+pub proof fn one_post(roster: Roster, worker: WorkerId, component: Component, seat: Size) {
+  require worker < roster.workers, roster.crews.at(component).get(seat) == worker
+  claim roster.post(worker) == Post { component, seat }
+
+  crew = roster.crews.at(component)
+  prove seats_held(roster.crews, worker) == 1
+  prove crew.count(held => held == worker) == 1
+  prove crew.without(seat).count(held => held == worker) == 0
 }
 
 // A lender gives up its last seats, and a borrower adds seats at its end. Nobody else moves.

@@ -1,0 +1,78 @@
+// What everyone does in an interval, and how a deal turns one interval's plan into the next.
+import ./climate { Positive, World }
+import ./components { Component, Trio, trio }
+import ./deals { Deal, Offer, pays, settle, was_offered }
+import ./grids { Block, Grid, balance }
+import ./rosters { CrewSize, Roster, WorkerId, one_post }
+
+pub type Allocation { pub readonly roster: Roster, pub readonly grids: Trio<Grid> }
+  claim every component: Component {
+    @grids.at(component).seats() == @roster.crews.at(component).size
+  }
+
+// The rows that one worker owns.
+pub data Task { component: Component, block: Block }
+
+pub fn Allocation.task(self, worker: WorkerId) -> Task {
+  post = @roster.post(worker)
+  Task { component: post.component, block: @grids.at(post.component).block(post.seat) }
+}
+
+pub fn Allocation.owner(self, component: Component, row: Size) -> WorkerId {
+  @roster.crews.at(component)[@grids.at(component).owner(row)]
+}
+
+// A row is in the task of its owner, and of no other worker.
+pub proof fn one_owner(allocation: Allocation, component: Component, row: Size, worker: WorkerId) {
+  require worker < allocation.roster.workers, row < allocation.grids.at(component).rows()
+  claim (worker == allocation.owner(component, row))
+    == (allocation.task(worker).component == component and allocation.task(worker).block.has(row))
+
+  if worker == allocation.owner(component, row) {
+    one_post(allocation.roster, worker, component, allocation.grids.at(component).owner(row))
+  }
+}
+
+// The rows start the interval with their owners in `before`, and are computed by those in `now`.
+pub type Plan {
+  pub readonly interval: Size,
+  pub readonly before: Allocation,
+  pub readonly now: Allocation,
+  pub readonly deal: Deal?,
+}
+
+// Nothing has been measured yet, so all rows count the same.
+pub fn Plan.first(world: World, sizes: Trio<CrewSize>) -> Plan {
+  grids = trio(component => balance(List.filled(world.rows, 1), sizes.at(component)))
+  now = Allocation { roster: Roster(sizes), grids }
+  Plan { interval: 1, before: now, now, deal: none }
+}
+
+// `offers` are the ones that the components made after this plan's interval.
+pub fn Plan.next(self, offers: Trio<Offer>, intervals: Positive) -> Plan {
+  require @interval < intervals
+  claim result.interval == @interval + 1 and result.before == @now
+
+  // No worker or row moves unless the grids that are adopted were quoted on terms that pay.
+  claim match result.deal {
+    none => result.now == @now
+    some(deal) => was_offered(offers, deal.quotes)
+      and pays(offers, deal.quotes, intervals - @interval)
+      and result.now.grids == trio(component => deal.quotes.at(component).grid)
+  }
+
+  deal = settle(offers, intervals - @interval)
+  now = if deal is some(agreed) { @now.after(agreed) } else { @now }
+  Plan { interval: @interval + 1, before: @now, now, deal }
+}
+
+fn Allocation.after(self, deal: Deal) -> Allocation {
+  grids = trio(component => deal.quotes.at(component).grid)
+  sizes = trio(component => CrewSize(grids.at(component).seats()))
+  Allocation { roster: @roster.resized(sizes), grids }
+}
+
+// Returns how long a component's workers pause before they compute the interval.
+pub fn Plan.pause(self, component: Component) -> Int {
+  if @deal is some(deal) { deal.quotes.at(component).pause } else { 0 }
+}
