@@ -1,0 +1,109 @@
+import ./climate { World }
+import ./components { trio }
+import ./deals { Policy, Prices }
+import ./model
+import ./networks { Percent }
+
+fn calm(world: World, sizes: Trio<CrewSize>, policy: Policy, prices: Prices) -> Setup {
+  Setup { terms: Terms { world, policy, prices }, sizes, links: Links { delay: 1 }, seed: 0 }
+}
+
+fn Run.outcome(self) -> model.Outcome {
+  model.Outcome {
+    fields: Component.all.map(
+      component => @fields.at(component).map(row => row.cells.map(cell => Int(cell)))
+    ),
+    exports: @entries.map(
+      entry => Component.all.map(component => entry.shares.at(component).exported)
+    ),
+  }
+}
+
+fn Run.plans(self) -> List<Frozen<Plan>> { @entries.map(entry => entry.plan) }
+
+fn Run.waiting(self) -> Int {
+  @entries.sum(entry => Component.all.sum(component => entry.shares.at(component).waiting))
+}
+
+type Few = Int where 1 <= it <= 4
+type Several = Int where 1 <= it <= 9
+type Lossy = Int where 0 <= it <= 60
+
+test "any policy on any network gives the model's fields and exchanged totals, by the same plans" (
+  rows: Several,
+  columns: Few,
+  intervals: Several,
+  thaw: Several?,
+  sizes: Trio<Few>,
+  policy: Policy,
+  price: Few,
+  delay: Several,
+  loss: Lossy,
+  repeats: Percent,
+  seed: u32,
+) {
+  world = World { rows, columns, intervals, thaw: thaw.map(interval => interval) }
+  crews = trio(component => CrewSize(sizes.at(component)))
+  setup = calm(world, crews, policy, Prices { worker: price - 1, row: price / 4 })
+  rough = run(Setup { ..setup, links: Links { delay, loss, repeats }, seed })
+  expect rough.outcome() == model.run(rows, columns, intervals, world.thaw)
+  expect rough.plans() == run(setup).plans()
+}
+
+test "the smallest run takes the time that it should" {
+  world = World { rows: 1, columns: 1, intervals: 1 }
+  ran = run(calm(world, Trio { ocean: 1, air: 1, ice: 1 }, :lend, Prices { worker: 0, row: 0 }))
+
+  // An order, a shipment and a report take a tick each, and the ocean computes for 4.
+  expect ran.elapsed == 7
+  expect Component.all.map(component => ran.entries[0].shares.at(component).waiting) == [0, 1, 2]
+}
+
+const ice_age = World { rows: 32, columns: 12, intervals: 70, thaw: 45 }
+const usual_crews: Trio<CrewSize> = Trio { ocean: 6, air: 4, ice: 2 }
+const usual_prices = Prices { worker: 100, row: 2 }
+
+test "the ice borrows as it grows and gives back as it melts, which cuts the waiting" {
+  lending = run(calm(ice_age, usual_crews, :lend, usual_prices))
+  ice_crews = lending.plans().map(plan => plan.now.roster.sizes().ice)
+  expect ice_crews[43] > ice_crews[0] and ice_crews[69] < ice_crews[43]
+
+  other = run(calm(ice_age, usual_crews, each(:reshape, :fixed), usual_prices))
+  expect other.plans().all(plan => plan.now.roster == plan.before.roster)
+  expect 2 * lending.waiting() < other.waiting() and lending.elapsed < other.elapsed
+  expect lending.outcome() == other.outcome()
+  expect lending.outcome() == model.run(32, 12, 70, 45)
+}
+
+test "no worker moves when it costs more than the whole run" {
+  ran = run(calm(ice_age, usual_crews, :lend, Prices { worker: 1_000_000, row: 2 }))
+  expect ran.plans().all(plan => plan.now.roster == plan.before.roster)
+}
+
+test "a deal costs what really moves, and its workers pause for that long" {
+  ran = run(calm(ice_age, usual_crews, :lend, usual_prices))
+  for plan in ran.plans() {
+    var cost = 0
+    for worker in 0..12 {
+      if plan.before.task(worker).component != plan.now.task(worker).component { cost += 100 }
+    }
+
+    for component in Component.all {
+      for row in 0..32 {
+        if plan.before.owner(component, row) != plan.now.owner(component, row) { cost += 2 }
+      }
+    }
+
+    expect (plan.deal?.cost else 0) == cost
+  }
+
+  // The order, shipment and report take a tick each, and the bid and verdict may add two more.
+  busy = ran.entries.sum(entry => {
+    Component.all
+        .map(component => entry.plan.pause(component) + entry.shares.at(component).computing)
+        .max()
+      else 0
+  })
+
+  expect busy + 3 * 70 <= ran.elapsed <= busy + 5 * 70
+}
