@@ -76,7 +76,7 @@ fn Worker.obey(edit self, plan: Frozen<Plan>) -> List<Action> {
 }
 
 // Works out what to send and what to wait for, and starts to compute if nothing is missing.
-fn Worker.prepare(edit self, plan: Plan) -> List<Action> {
+fn Worker.prepare(edit self, plan: Frozen<Plan>) -> List<Action> {
   parcels = @saved.rows.flat_map(row => @world.split(plan.interval, row))
   @memory.outbox = Map()
   for receiver, share in dispatch(parcels, plan.now) {
@@ -114,7 +114,7 @@ fn Worker.accept(edit self, shipment: Frozen<Shipment>) -> List<Action> {
   if @is_waiting() { [] } else { [@compute(plan)] }
 }
 
-fn Worker.compute(edit self, plan: Plan) -> Action {
+fn Worker.compute(edit self, plan: Frozen<Plan>) -> Action {
   task = plan.now.task(@id)
   var parcels = List<Parcel>()
   for _, shipment in @memory.inbox { parcels.extend(shipment.parcels) }
