@@ -3,6 +3,7 @@ import cli
 import io
 import ./climate { Amount, Positive, World }
 import ./components { Trio }
+import ./crashes { Crash, Outages }
 import ./deals { Policy, Prices }
 import ./leaders { Terms }
 import ./networks { Links, LossPercent, Percent }
@@ -24,10 +25,15 @@ data Options {
   delay: Positive = 3,        // the most ticks that a message takes
   loss: LossPercent = 0,      // percent of messages that are lost
   repeats: Percent = 0,       // percent of messages that arrive twice
+  crash: List<Crash>,         // crash a node at a tick, as in ice@500 or w3@500
+  crash_rate: Percent = 0,    // percent chance that a node crashes in an interval
+  downtime: Amount = 200,     // ticks until a crashed node restarts
   seed: Int = 1,              // chooses the delays and faults
 }
+  where crash.all(each => each.node is not :worker(id) or id < ocean + air + ice),
+    "--crash names a worker that doesn't exist"
 
-Options is cli.Cli { policy as "--policy" }
+Options is cli.Cli { policy as "--policy", crash as "--crash NODE@TICK" }
 
 fn Options.setup(self) -> Setup {
   Setup {
@@ -38,6 +44,7 @@ fn Options.setup(self) -> Setup {
     },
     sizes: Trio { ocean: @ocean, air: @air, ice: @ice },
     links: Links { delay: @delay, loss: @loss, repeats: @repeats },
+    outages: Outages { scripted: @crash, rate: @crash_rate, downtime: @downtime },
     seed: @seed,
   }
 }

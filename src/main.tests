@@ -24,13 +24,22 @@ test "a small run's whole summary" with scenarios {
   })
 }
 
-test "a bad network changes the timing but not the fields, and a seed repeats a run"
-    with scenarios {
-  rough = "{small} --loss 30 --repeats 20"
+test "faults change the timing but not the fields, and a seed repeats a run" with scenarios {
+  rough = "{small} --loss 30 --repeats 20 --crash-rate 20"
   with_tool(() => {
     expect final_fields(rough) == final_fields(small)
     expect run_command("{rough} --seed 5") == run_command("{rough} --seed 5")
     expect run_command("{rough} --seed 5") != run_command("{rough} --seed 6")
+  })
+}
+
+test "a crash has to name a node that exists" with scenarios {
+  with_tool(() => {
+    expect run_command("{small} --crash w5@10 --crash ice@90").stdout.contains("Crashes: 2\n")
+    expect run_command("{small} --crash w6@10")
+      == refusal("--crash names a worker that doesn't exist")
+    expect run_command("--crash ice")
+      == refusal("--crash must be a node and a tick, such as ice@500 or w3@500")
   })
 }
 

@@ -1,7 +1,9 @@
 // Runs a cluster on a simulated clock and network.
+import random
 import ./climate { Row, Ticks }
 import ./clusters { Cluster, Event, Node }
 import ./components { Component, Trio }
+import ./crashes { Outages }
 import ./leaders { Terms }
 import ./ledgers { Entry, Ledger, check_water }
 import ./messages { Action }
@@ -9,7 +11,13 @@ import ./networks { Links, Network, Traffic }
 import ./plans { Plan }
 import ./rosters { CrewSize }
 
-pub data Setup { terms: Terms, sizes: Trio<CrewSize>, links: Links, seed: Int }
+pub data Setup {
+  terms: Terms,
+  sizes: Trio<CrewSize>,
+  links: Links,
+  outages: Outages = Outages {},
+  seed: Int,
+}
 
 pub data Run {
   entries: List<Entry>,
@@ -17,10 +25,12 @@ pub data Run {
   water: Int,
   elapsed: Ticks,
   traffic: Traffic,
+  crashes: Size,
 }
 
 // Events at the same tick happen in the order that they were scheduled.
-type Scheduled { at: Ticks, order: Size, event: Event }
+type Scheduled { at: Ticks, order: Size, step: Step }
+type Step = event(Event) | crash(Node)
 
 fn is_earlier(a: Scheduled, b: Scheduled) -> Bool { (a.at, a.order) < (b.at, b.order) }
 
@@ -28,11 +38,15 @@ type Simulation {
   cluster: Cluster,
   network: Network,
   ledger: Ledger,
+  outages: Outages,
+  crash_rng: random.Rng,
   patience: Ticks,  // how long a node waits before it retries
   now: Ticks = 0,
   agenda: Heap<Scheduled> = Heap(),
   scheduled: Size = 0,
   retrying: Set<Node> = Set(),  // the nodes that have a retry on the agenda
+  down: Set<Node> = Set(),
+  crashes: Size = 0,
 }
 
 pub fn run(setup: Setup) -> Run {
@@ -42,13 +56,17 @@ pub fn run(setup: Setup) -> Run {
     cluster: Cluster(setup.terms, plan),
     network: Network(setup.links, setup.seed),
     ledger: Ledger(world, plan),
+    outages: setup.outages,
+    crash_rng: random.stream(setup.seed, 1),
     // This allows for a round trip. It grows with the grids, so that a long calculation doesn't
     // cause a flood of retries.
     patience: 2 * setup.links.delay
       + (world.rows * world.columns).ceil_div(plan.now.roster.workers),
   }
 
-  for component in Component.all { simulation.schedule(0, :restart(:leader(component))) }
+  for component in Component.all { simulation.schedule(0, :event(:restart(:leader(component)))) }
+  for crash in setup.outages.scripted { simulation.schedule(crash.at, :crash(crash.node)) }
+  simulation.draw_crashes()
   loop {
     simulation.step()
     fields = simulation.cluster.fields() else continue
@@ -58,25 +76,67 @@ pub fn run(setup: Setup) -> Run {
       fields,
       elapsed: simulation.now,
       traffic: simulation.network.traffic,
+      crashes: simulation.crashes,
     }
   }
 }
 
-fn Simulation.schedule(edit self, delay: Ticks, take event: Event) {
-  @agenda.push(Scheduled { at: @now + delay, order: @scheduled, event }, is_earlier)
+fn Simulation.schedule(edit self, at: Ticks, take step: Step) {
+  @agenda.push(Scheduled { at, order: @scheduled, step }, is_earlier)
   @scheduled += 1
 }
 
 fn Simulation.step(edit self) {
   next = @agenda.pop(is_earlier) else panic("a leader retries until it has its field")
   @now = next.at
-  node = next.event.node()
-  if next.event is :retry(_) { _ = @retrying.swap_remove(node) }
-  for action in @cluster.handle(next.event) { @perform(node, action) }
+  interval = @ledger.interval()
+  match next.step {
+    :event(event) => @handle(event)
+    :crash(node) => @crash(node)
+  }
+
+  if @ledger.interval() > interval { @draw_crashes() }
+}
+
+fn Simulation.handle(edit self, event: Event) {
+  node = event.node()
+  if event is :restart(_) { _ = @down.swap_remove(node) }
+  if event is :retry(_) { _ = @retrying.swap_remove(node) }
+  if @down.has(node) { return }
+  for action in @cluster.handle(event) { @perform(node, action) }
 
   if @cluster.is_waiting(node) and not @retrying.has(node) {
     @retrying.add(node)
-    @schedule(@patience, :retry(node))
+    @schedule(@now + @patience, :event(:retry(node)))
+  }
+}
+
+// The node's calculation stops, and it hears nothing until it restarts. What it has already sent is
+// still on its way.
+fn Simulation.crash(edit self, node: Node) {
+  if @down.has(node) { return }
+  @down.add(node)
+  @crashes += 1
+  if node is :worker(id) {
+    @agenda.retain(item => item.step != :event(:finish(id)), is_earlier)
+  }
+
+  @schedule(@now + @outages.downtime, :event(:restart(node)))
+}
+
+// Spreads the new interval's crashes over roughly the time that it would take without them, with
+// enough to spare that some land in the negotiation at its end.
+fn Simulation.draw_crashes(edit self) {
+  var span = 3 * @patience
+  if @ledger.entries.last() is some(entry) {
+    span += max(
+      entry.shares.ocean.computing,
+      max(entry.shares.air.computing, entry.shares.ice.computing),
+    )
+  }
+
+  for crash in @outages.draw(@cluster.nodes(), @now, span, edit @crash_rng) {
+    @schedule(crash.at, :crash(crash.node))
   }
 }
 
@@ -84,11 +144,11 @@ fn Simulation.perform(edit self, node: Node, action: Action) {
   match action {
     :send(message) => {
       @ledger.observe(@now, message)
-      for delay in @network.send() { @schedule(delay, :deliver(message)) }
+      for delay in @network.send() { @schedule(@now + delay, :event(:deliver(message))) }
     }
     :compute(ticks) => {
       :worker(id) = node else panic("only workers compute")
-      @schedule(ticks, :finish(id))
+      @schedule(@now + ticks, :event(:finish(id)))
     }
   }
 }

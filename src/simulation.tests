@@ -1,5 +1,6 @@
 import ./climate { World }
 import ./components { trio }
+import ./crashes { Crash }
 import ./deals { Policy, Prices }
 import ./model
 import ./networks { Percent }
@@ -29,7 +30,7 @@ type Few = Int where 1 <= it <= 4
 type Several = Int where 1 <= it <= 9
 type Lossy = Int where 0 <= it <= 60
 
-test "any policy on any network gives the model's fields and exchanged totals, by the same plans" (
+test "any policy under any faults gives the model's fields and exchanged totals, by the same plans" (
   rows: Several,
   columns: Few,
   intervals: Several,
@@ -40,12 +41,15 @@ test "any policy on any network gives the model's fields and exchanged totals, b
   delay: Several,
   loss: Lossy,
   repeats: Percent,
+  crash_rate: Percent,
+  downtime: u8,
   seed: u32,
 ) {
   world = World { rows, columns, intervals, thaw: thaw.map(interval => interval) }
   crews = trio(component => CrewSize(sizes.at(component)))
   setup = calm(world, crews, policy, Prices { worker: price - 1, row: price / 4 })
-  rough = run(Setup { ..setup, links: Links { delay, loss, repeats }, seed })
+  outages = Outages { rate: crash_rate, downtime }
+  rough = run(Setup { ..setup, links: Links { delay, loss, repeats }, outages, seed })
   expect rough.outcome() == model.run(rows, columns, intervals, world.thaw)
   expect rough.plans() == run(setup).plans()
 }
@@ -57,6 +61,43 @@ test "the smallest run takes the time that it should" {
   // An order, a shipment and a report take a tick each, and the ocean computes for 4.
   expect ran.elapsed == 7
   expect Component.all.map(component => ran.entries[0].shares.at(component).waiting) == [0, 1, 2]
+}
+
+test "a crash of any node at any tick of a run with a transfer changes only the time" {
+  world = World { rows: 4, columns: 3, intervals: 5 }
+  setup = calm(world, Trio { ocean: 3, air: 2, ice: 1 }, :lend, Prices { worker: 5, row: 1 })
+  expected = run(setup)
+  expect expected.plans()[3].now.roster != expected.plans()[3].before.roster
+
+  node: Node = each(
+    :leader(:ocean),
+    :leader(:air),
+    :leader(:ice),
+    :worker(0),
+    :worker(1),
+    :worker(2),
+    :worker(3),
+    :worker(4),
+    :worker(5),
+  )
+  for at in 0..expected.elapsed {
+    for downtime in [0, 40] {
+      crashed =
+        run(Setup { ..setup, outages: Outages { scripted: [Crash { node, at }], downtime } })
+      expect crashed.crashes == 1
+      expect crashed.outcome() == expected.outcome() and crashed.plans() == expected.plans()
+    }
+  }
+}
+
+test "a worker that crashes has to compute the interval again" {
+  world = World { rows: 1, columns: 100, intervals: 1 }
+  setup = calm(world, Trio { ocean: 1, air: 1, ice: 1 }, :lend, Prices { worker: 0, row: 0 })
+  outages = Outages { scripted: [Crash { node: :worker(0), at: 300 }], downtime: 50 }
+  expect run(setup).elapsed == 2 + 400 + 1
+
+  // It restarts at 350, asks for the ice's shipment, gets it, computes and reports.
+  expect run(Setup { ..setup, outages }).elapsed == 350 + 2 + 400 + 1
 }
 
 const ice_age = World { rows: 32, columns: 12, intervals: 70, thaw: 45 }

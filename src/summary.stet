@@ -105,6 +105,7 @@ fn time_spent(run: Run) -> Text {
   format_table(rows, [Align.left] + right_aligned(4))
     + "Elapsed: {run.elapsed} ticks\n"
     + "Messages: {traffic.sent} sent, {traffic.lost} lost, {traffic.repeated} repeated\n"
+    + "Crashes: {run.crashes}\n"
 }
 
 fn field(component: Component, rows: [Row]) -> Text {

@@ -12,7 +12,7 @@ fields() {
 }
 
 fields still --policy fixed
-fields lent --loss 30 --repeats 20 --delay 40
+fields lent --loss 30 --repeats 20 --delay 40 --crash-rate 10 --crash ice@5000
 grep -q 'from ocean to ice' out
 cmp still lent
 

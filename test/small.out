@@ -21,6 +21,7 @@ air           90           0       40       21
 ice          119           7        4       21
 Elapsed: 151 ticks
 Messages: 369 sent, 0 lost, 0 repeated
+Crashes: 0
 
 Final ocean field
 934  898  930
