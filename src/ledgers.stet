@@ -8,11 +8,12 @@ import ./plans { Plan }
 import ./rosters { WorkerId }
 
 // Only a bug in the nodes can cause one of these.
-pub table Breach | message: LogLine {
-  two_tasks      | "a worker served twice in one interval"
-  not_one_owner  | "a row didn't have exactly one owner"
-  out_of_step    | "an interval began before the last one had ended"
-  water_changed  | "water was made or lost"
+pub table Breach  | message: LogLine {
+  two_tasks       | "a worker served twice in one interval"
+  not_one_owner   | "a row didn't have exactly one owner"
+  out_of_step     | "an interval began before the last one had ended"
+  water_changed   | "water was made or lost"
+  climate_changed | "redistribution changed a cell or an exchanged total"
 }
 
 // One component's part in an interval.

@@ -2,6 +2,7 @@
 import cli
 import io
 import ./climate { Amount, Positive, World }
+import ./comparison
 import ./components { Trio }
 import ./crashes { Crash, Outages }
 import ./deals { Policy, Prices }
@@ -29,6 +30,7 @@ data Options {
   crash_rate: Percent = 0,    // percent chance that a node crashes in an interval
   downtime: Amount = 200,     // ticks until a crashed node restarts
   seed: Int = 1,              // chooses the delays and faults
+  compare: Bool,              // also run the other policies, and compare their waiting
 }
   where crash.all(each => each.node is not :worker(id) or id < ocean + air + ice),
     "--crash names a worker that doesn't exist"
@@ -49,13 +51,24 @@ fn Options.setup(self) -> Setup {
   }
 }
 
+fn simulate_and_describe(options: Options) -> Text {
+  setup = options.setup()
+  run = simulation.run(setup)
+  var text = summary.describe(run)
+  if options.compare {
+    text += "\n" + summary.describe_scores(comparison.compare(setup, run))
+  }
+
+  text
+}
+
 fn main() -> u8 {
   options = cli.read<Options>("climate") catch e { return cli.report(e) }
-  run = simulation.run(options.setup()) catch breach {
+  text = simulate_and_describe(options) catch breach {
     return io.report(1, "climate: a rule was broken: {breach.message}")
   }
 
-  io.with_stdout(add => add(summary.describe(run))) catch e {
+  io.with_stdout(add => add(text)) catch e {
     return io.report(3, "climate: the output is incomplete: {e}")
   }
 

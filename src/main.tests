@@ -33,6 +33,20 @@ test "faults change the timing but not the fields, and a seed repeats a run" wit
   })
 }
 
+test "a comparison follows the summary" with scenarios {
+  with_tool(() => {
+    expect run_command("{small} --compare").stdout == small_output.utf8_lossy() + """
+
+      Policy   ocean waits  air waits  ice waits  elapsed
+      lend              10         40          4      151
+      reshape           37         67          0      177
+      fixed             37         67          0      177
+      Every policy gave the same fields and exchanged totals.
+
+      """
+  })
+}
+
 test "a crash has to name a node that exists" with scenarios {
   with_tool(() => {
     expect run_command("{small} --crash w5@10 --crash ice@90").stdout.contains("Crashes: 2\n")

@@ -28,6 +28,10 @@ pub data Run {
   crashes: Size,
 }
 
+pub fn Run.waiting(self, component: Component) -> Int {
+  @entries.sum(entry => entry.shares.at(component).waiting)
+}
+
 // Events at the same tick happen in the order that they were scheduled.
 type Scheduled { at: Ticks, order: Size, step: Step }
 type Step = event(Event) | crash(Node)

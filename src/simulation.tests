@@ -22,9 +22,7 @@ fn Run.outcome(self) -> model.Outcome {
 
 fn Run.plans(self) -> List<Frozen<Plan>> { @entries.map(entry => entry.plan) }
 
-fn Run.waiting(self) -> Int {
-  @entries.sum(entry => Component.all.sum(component => entry.shares.at(component).waiting))
-}
+fn Run.all_waiting(self) -> Int { Component.all.sum(component => @waiting(component)) }
 
 type Few = Int where 1 <= it <= 4
 type Several = Int where 1 <= it <= 9
@@ -111,7 +109,7 @@ test "the ice borrows as it grows and gives back as it melts, which cuts the wai
 
   other = run(calm(ice_age, usual_crews, each(:reshape, :fixed), usual_prices))
   expect other.plans().all(plan => plan.now.roster == plan.before.roster)
-  expect 2 * lending.waiting() < other.waiting() and lending.elapsed < other.elapsed
+  expect 2 * lending.all_waiting() < other.all_waiting() and lending.elapsed < other.elapsed
   expect lending.outcome() == other.outcome()
   expect lending.outcome() == model.run(32, 12, 70, 45)
 }

@@ -1,6 +1,7 @@
 // Writes up a run for its user.
 import unicode { Align, format_table }
 import ./climate { Row }
+import ./comparison { Score }
 import ./components { Component }
 import ./ledgers { Entry, Share }
 import ./plans { Allocation, Plan }
@@ -11,6 +12,17 @@ pub fn describe(run: Run) -> Text {
   for component in Component.all { sections.push(field(component, run.fields.at(component))) }
   sections.push("Total water: {run.water}, as at the start\n")
   sections.join("\n")
+}
+
+pub fn describe_scores(scores: [Score]) -> Text {
+  var rows: List<List<Text>> = [["Policy", "ocean waits", "air waits", "ice waits", "elapsed"]]
+  for score in scores {
+    waits = Component.all.map(component => "{score.waiting.at(component)}")
+    rows.push(["{score.policy}"] + waits + ["{score.elapsed}"])
+  }
+
+  format_table(rows, [Align.left] + right_aligned(4))
+    + "Every policy gave the same fields and exchanged totals.\n"
 }
 
 // Lists the first allocation and each change to it.
@@ -96,7 +108,7 @@ fn time_spent(run: Run) -> Text {
   for component in Component.all {
     computing = run.entries.sum(entry => entry.shares.at(component).computing)
     regridding = run.entries.sum(entry => entry.plan.pause(component))
-    waiting = run.entries.sum(entry => entry.shares.at(component).waiting)
+    waiting = run.waiting(component)
     delayed = run.elapsed - computing - regridding - waiting
     rows.push(["{component}", "{computing}", "{regridding}", "{waiting}", "{delayed}"])
   }
