@@ -41,6 +41,10 @@ pub fn offer(
   policy: Policy,
   prices: Prices,
 ) -> Offer {
+  // Every quote is worked out from the measured ticks and the prices.
+  claim result.stay == quote(grid, grid, row_ticks, prices)
+  claim every change in result.changes { change == quote(grid, change.grid, row_ticks, prices) }
+
   sizes: List<Size> = match policy {
     :lend => List.filled_by(workers - 2, at => at + 1)  // The other two keep a worker each.
     :reshape => [grid.seats()]
@@ -69,10 +73,13 @@ pub fn slowest(offers: Trio<Offer>) -> Component {
 
 // The rule for a transfer: an interval lasts as long as its slowest component, and what the quotes
 // take off that, over the remaining intervals, has to exceed all of their pauses.
-pub spec fn pays(offers: Trio<Offer>, quotes: Trio<Quote>, remaining: Int) -> Bool {
+pub spec fn pays(offers: Trio<Offer>, deal: Deal, remaining: Int) -> Bool {
+  quotes = deal.quotes
   before = max(offers.ocean.stay.ticks, max(offers.air.stay.ticks, offers.ice.stay.ticks))
   after = max(quotes.ocean.ticks, max(quotes.air.ticks, quotes.ice.ticks))
-  (before - after) * remaining > quotes.ocean.pause + quotes.air.pause + quotes.ice.pause
+  deal.saving == (before - after) * remaining
+    and deal.cost == quotes.ocean.pause + quotes.air.pause + quotes.ice.pause
+    and deal.saving > deal.cost
 }
 
 pub spec fn was_offered(offers: Trio<Offer>, quotes: Trio<Quote>) -> Bool {
@@ -87,7 +94,7 @@ spec fn Offer.includes(self, quoted: Quote) -> Bool { quoted == @stay or @change
 // deals, it takes one that transfers the fewest workers.
 pub fn settle(offers: Trio<Offer>, remaining: Size) -> Deal? {
   claim if result is some(deal) {
-    was_offered(offers, deal.quotes) and pays(offers, deal.quotes, remaining)
+    was_offered(offers, deal.quotes) and pays(offers, deal, remaining)
   }
 
   // Nobody pauses for a change when the run is over, or for one that would slow it down.

@@ -46,6 +46,7 @@ pub fn Grid.ticks(self, row_ticks: [Ticks]) -> Ticks {
 // Counts the rows that have another seat in `next`.
 pub fn Grid.rows_moved(self, next: Grid) -> Size {
   require next.rows() == @rows()
+  claim result == range_list(0, @rows()).count(row => @owner(row) != next.owner(row))
 
   var moved = 0
   for row in 0..@rows() {

@@ -57,7 +57,7 @@ pub fn Plan.next(self, offers: Trio<Offer>, intervals: Positive) -> Plan {
   claim match result.deal {
     none => result.now == @now
     some(deal) => was_offered(offers, deal.quotes)
-      and pays(offers, deal.quotes, intervals - @interval)
+      and pays(offers, deal, intervals - @interval)
       and result.now.grids == trio(component => deal.quotes.at(component).grid)
   }
 
