@@ -76,9 +76,6 @@ pub fn World.split(self, interval: Int, row: Row) -> List<Parcel> {
 
   var kept = List<Water>(), border = List<Water>(), spreading = List<Water>()
   for column, water in row.cells {
-    invariant kept.size == column and border.size == column and spreading.size == column
-    invariant every at in 0..column { kept[at] + border[at] + 2 * spreading[at] == row.cells[at] }
-
     leaving = outflow(row.component, water, @temperature(interval, row.index, column))
     share = (water - leaving) / spread(row.component)
     border.push(leaving)

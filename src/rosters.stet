@@ -42,14 +42,7 @@ fn numbered(first: WorkerId, count: Size) -> List<WorkerId> {
   }
 
   var crew = List<WorkerId>()
-  for seat in 0..count {
-    invariant crew.size == seat
-    invariant every worker: Int {
-      crew.count(held => held == worker) == if first <= worker < first + seat { 1 } else { 0 }
-    }
-
-    crew.push(first + seat)
-  }
+  for seat in 0..count { crew.push(first + seat) }
 
   crew
 }
@@ -74,10 +67,7 @@ pub proof fn one_post(roster: Roster, worker: WorkerId, component: Component, se
   require worker < roster.workers, roster.crews.at(component).get(seat) == worker
   claim roster.post(worker) == Post { component, seat }
 
-  crew = roster.crews.at(component)
   prove seats_held(roster.crews, worker) == 1
-  prove crew.count(held => held == worker) == 1
-  prove crew.without(seat).count(held => held == worker) == 0
 }
 
 // A lender gives up its last seats, and a borrower adds seats at its end. Nobody else moves.

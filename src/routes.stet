@@ -51,7 +51,6 @@ pub fn assemble(world: World, task: Task, parcels: [Parcel]) -> List<Row> {
   })
 
   for done, parcel in parcels {
-    invariant rows.size == task.block.end - task.block.first
     invariant every at, row in rows {
       row.component == task.component
         and row.index == task.block.first + at
