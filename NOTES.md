@@ -20,3 +20,21 @@
 5. No water is made or lost.
 6. Crashes and lost, late or repeated messages only cost time. The run still ends, with the same
    allocations, exchanged totals and fields.
+
+## Other rules
+- A deal's cost is the sum of the three components' pauses, though they overlap in time. So a deal
+  that barely pays may be refused.
+- Moving rows within a component has to pay in the same way as a transfer. Of equally good deals, one
+  that transfers the fewest workers is taken.
+- A lent worker stays until a later deal moves it. A lender gives up the workers in its last seats.
+- Time lost to faults isn't counted in a row's cost, so faults never change an allocation.
+- Workers are numbered from w0 in the order ocean, air, ice. A leader isn't a worker, and has no rows.
+- A worker may have no rows, if its component would be no faster for using it. It's shown as idle.
+- The initial fields are fixed. The seed only chooses delays and faults, and the same options always
+  give the same output.
+- A node repeats what hasn't been answered at a fixed period, which grows with `--delay` and with the
+  grid. So even a run with no faults has retries among its messages.
+- A crash of a node that's already down, or after the run has ended, doesn't happen and isn't counted.
+  Messages that reach a crashed node are dropped, but aren't counted as lost.
+- Sizes, costs, the delay and the downtime can be at most 1,000,000, which keeps sums within 64 bits.
+  `--loss` can be at most 99, since a run has to end.
