@@ -25,12 +25,12 @@ pub fn Allocation.owner(self, component: Component, row: Size) -> WorkerId {
 // A row is in the task of its owner, and of no other worker.
 pub proof fn one_owner(allocation: Allocation, component: Component, row: Size, worker: WorkerId) {
   require worker < allocation.roster.workers, row < allocation.grids.at(component).rows()
+  claim allocation.owner(component, row) < allocation.roster.workers
   claim (worker == allocation.owner(component, row))
     == (allocation.task(worker).component == component and allocation.task(worker).block.has(row))
 
-  if worker == allocation.owner(component, row) {
-    one_post(allocation.roster, worker, component, allocation.grids.at(component).owner(row))
-  }
+  seat = allocation.grids.at(component).owner(row)
+  one_post(allocation.roster, allocation.owner(component, row), component, seat)
 }
 
 // The rows start the interval with their owners in `before`, and are computed by those in `now`.

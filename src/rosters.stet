@@ -7,7 +7,9 @@ pub type WorkerId = Size
 // Each component's crew is listed in the order of its seats.
 pub type Roster { pub readonly workers: Size, pub readonly crews: Trio<List<WorkerId>> }
   // Each worker has exactly one seat, and there are no others.
-  claim every worker in 0..@workers { seats_held(@crews, worker) == 1 }
+  claim every worker: Int {
+    seats_held(@crews, worker) == if 0 <= worker < @workers { 1 } else { 0 }
+  }
   claim @crews.ocean.size + @crews.air.size + @crews.ice.size == @workers
 
   // No component is left without a worker.
@@ -64,8 +66,8 @@ pub fn Roster.post(self, worker: WorkerId) -> Post {
 
 // A worker can only be found at its post.
 pub proof fn one_post(roster: Roster, worker: WorkerId, component: Component, seat: Size) {
-  require worker < roster.workers, roster.crews.at(component).get(seat) == worker
-  claim roster.post(worker) == Post { component, seat }
+  require roster.crews.at(component).get(seat) == worker
+  claim worker < roster.workers and roster.post(worker) == Post { component, seat }
 
   prove seats_held(roster.crews, worker) == 1
 }
