@@ -33,6 +33,73 @@ test "faults change the timing but not the fields, and a seed repeats a run" wit
   })
 }
 
+// No two options have the same value here, and none has its default.
+const every_option = "--rows 9 --columns 5 --intervals 14 --thaw 11 --ocean 4 --air 3 --ice 1"
+  + " --worker-cost 6 --row-cost 0 --delay 7 --loss 25 --repeats 15 --crash air@30 --crash w2@45"
+  + " --crash-rate 10 --downtime 60 --seed 8"
+
+test "every option reaches the run that's printed" with scenarios {
+  policy = each(Policy.all)
+  setup = Setup {
+    terms: Terms {
+      world: World { rows: 9, columns: 5, intervals: 14, thaw: 11 },
+      policy,
+      prices: Prices { worker: 6, row: 0 },
+    },
+    sizes: Trio { ocean: 4, air: 3, ice: 1 },
+    links: Links { delay: 7, loss: 25, repeats: 15 },
+    outages: Outages {
+      scripted: [Crash { node: :leader(:air), at: 30 }, Crash { node: :worker(2), at: 45 }],
+      rate: 10,
+      downtime: 60,
+    },
+    seed: 8,
+  }
+
+  expected = summary.describe(simulation.run(setup))
+  with_tool(() => {
+    expect run_command("{every_option} --policy {policy}") == CommandResult { stdout: expected }
+  })
+}
+
+// Otherwise the test above could pass with an option that's read and then ignored.
+test "every option makes a difference to that run" with scenarios {
+  words = every_option.words().list()
+  at = 2 * each(0..words.size / 2)
+  others = (words[..at] + words[at + 2..]).join(" ")
+  with_tool(() => {
+    without = run_command(others)
+    expect without.exit_code == 0 and without.stdout != run_command(every_option).stdout
+  })
+}
+
+test "lending moves workers, reshaping only rows, and the fixed policy nothing" with scenarios {
+  with_tool(() => {
+    expect run_command(every_option).stdout.contains("from ocean to ice")
+
+    reshaped = run_command("--rows 9 --intervals 14 --policy reshape").stdout
+    expect reshaped.contains("only rows move") and not reshaped.contains(" from ")
+    expect not run_command("--rows 9 --intervals 14 --policy fixed").stdout.contains("saving")
+  })
+}
+
+test "a change that only moves rows lists just that component's blocks" with scenarios {
+  arguments = "--rows 4 --columns 2 --intervals 8 --ocean 2 --air 2 --ice 3 --row-cost 0"
+  with_tool(() => {
+    expect run_command("{arguments} --policy reshape").stdout.starts_with("""
+      Allocations (worker:rows)
+      Interval 1: start
+        ocean  w0:0-1 w1:2-3
+        air    w2:0-1 w3:2-3
+        ice    w4:0-1 w5:2-3 w6:idle
+      Interval 8: only rows move; predicted saving 2, cost 0
+        ice    w4:0 w5:1-2 w6:3
+
+
+      """)
+  })
+}
+
 test "a comparison follows the summary" with scenarios {
   with_tool(() => {
     expect run_command("{small} --compare").stdout == small_output.utf8_lossy() + """

@@ -19,3 +19,9 @@ cmp still lent
 code=0
 "$PROGRAM" --loss 100 2> err || code=$?
 test "$code" = 2
+
+if [ -c /dev/full ]; then
+  code=0
+  "$PROGRAM" > /dev/full 2> err || code=$?
+  test "$code" = 3
+fi
