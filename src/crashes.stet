@@ -57,6 +57,20 @@ pub fn Outages.draw(
   crashes
 }
 
+test "each node crashes about as often as asked, anywhere in the span" {
+  nodes: List<Node> = [:leader(:ocean), :leader(:air), :leader(:ice), :worker(0), :worker(1)]
+  (rate, fewest, most) = each((0, 0, 0), (20, 160, 240), (100, 1000, 1000))
+  outages = Outages { rate }
+  var rng = random.new(1), drawn = List<Crash>()
+  for _ in 0..1000 { drawn.append(outages.draw(nodes, 50, 9, edit rng)) }
+
+  for node in nodes {
+    ticks = drawn.filter(crash => crash.node == node).map(crash => crash.at)
+    expect fewest <= ticks.size <= most
+    if rate > 0 { expect ticks.min() == 50 and ticks.max() == 59 }
+  }
+}
+
 expect Crash.read("ice@500") == Crash { node: :leader(:ice), at: 500 }
 expect Crash.read("w3@0") == Crash { node: :worker(3), at: 0 }
 

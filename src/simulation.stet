@@ -54,6 +54,22 @@ type Simulation {
 }
 
 pub fn run(setup: Setup) -> Run {
+  var simulation = Simulation(setup)
+  loop {
+    simulation.step()
+    fields = simulation.cluster.fields() else continue
+    return Run {
+      entries: simulation.ledger.entries,
+      water: check_water(setup.terms.world, fields),
+      fields,
+      elapsed: simulation.now,
+      traffic: simulation.network.traffic,
+      crashes: simulation.crashes,
+    }
+  }
+}
+
+fn Simulation.new(setup: Setup) -> Simulation {
   world = setup.terms.world
   plan = Frozen.of(Plan.first(world, setup.sizes))
   var simulation = Simulation {
@@ -71,18 +87,7 @@ pub fn run(setup: Setup) -> Run {
   for component in Component.all { simulation.schedule(0, :event(:restart(:leader(component)))) }
   for crash in setup.outages.scripted { simulation.schedule(crash.at, :crash(crash.node)) }
   simulation.draw_crashes()
-  loop {
-    simulation.step()
-    fields = simulation.cluster.fields() else continue
-    return Run {
-      entries: simulation.ledger.entries,
-      water: check_water(world, fields),
-      fields,
-      elapsed: simulation.now,
-      traffic: simulation.network.traffic,
-      crashes: simulation.crashes,
-    }
-  }
+  simulation
 }
 
 fn Simulation.schedule(edit self, at: Ticks, take step: Step) {

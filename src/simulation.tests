@@ -146,3 +146,115 @@ test "a deal costs what really moves, and its workers pause for that long" {
 
   expect busy + 3 * 70 <= ran.elapsed <= busy + 5 * 70
 }
+
+// The tests above are only as good as the faults that they meet, so these check the faults.
+
+fn stormy() -> Setup {
+  world = World { rows: 8, columns: 4, intervals: 20 }
+  Setup {
+    ..calm(world, Trio { ocean: 3, air: 2, ice: 1 }, :lend, Prices { worker: 5, row: 1 }),
+    links: Links { delay: 3, loss: 20, repeats: 30 },
+    outages: Outages { rate: 50, downtime: 25 },
+  }
+}
+
+// Runs to the end, and shows each step with the states before and after it.
+fn watch(setup: Setup, look: fn(Simulation, Step, Simulation)) {
+  var simulation = Simulation(setup)
+  while simulation.cluster.fields() is none {
+    before = copy simulation
+    next = before.agenda.peek() else panic("the agenda is empty")
+    simulation.step()
+    look(before, next.step, simulation)
+  }
+}
+
+fn Simulation.pending(self, is_wanted: fn(Step) -> Bool) -> Size {
+  @agenda.unordered().count(item => is_wanted(item.step))
+}
+
+test "at a rate of 100, every node is given a crash as each interval begins" {
+  setup = Setup { ..stormy(), outages: Outages { rate: 100, downtime: 25 } }
+  var intervals = 1
+  expect Simulation(setup).pending(step => step is :crash(_)) == 9
+  watch(setup, (before, _, after) => if after.ledger.interval() > before.ledger.interval() {
+    intervals += 1
+    for node in after.cluster.nodes() {
+      expect after.pending(step => step == :crash(node))
+        == before.pending(step => step == :crash(node)) + 1
+    }
+  })
+
+  expect intervals == 20
+}
+
+test "a long run has about as many crashes as its rate asks for" {
+  setup = calm(ice_age, usual_crews, :lend, usual_prices)
+  crashes = run(Setup { ..setup, outages: Outages { rate: 20, downtime: 200 } }).crashes
+  expect 170 <= crashes <= 250  // A fifth of 15 nodes in 70 intervals is 210.
+}
+
+test "random crashes hit workers as they compute, and leaders as they negotiate" {
+  // Crashes are spread over the time that an interval takes with no faults. In a storm, the other
+  // faults put off the negotiation until after that, so this run is milder, with thin ice.
+  world = World { rows: 2, columns: 1, intervals: 300, thaw: 1 }
+  setup = Setup {
+    ..calm(world, Trio { ocean: 1, air: 1, ice: 1 }, :lend, usual_prices),
+    links: Links { delay: 3 },
+    outages: Outages { rate: 20 },
+  }
+
+  var computing = 0, negotiating = 0
+  watch(setup, (before, step, after) => if after.crashes > before.crashes {
+    if step is :crash(:worker(id)) and before.pending(other => other == :event(:finish(id))) > 0 {
+      expect after.pending(other => other == :event(:finish(id))) == 0
+      computing += 1
+    }
+
+    if step is :crash(:leader(_)) and before.ledger.entries.size == before.ledger.interval() {
+      negotiating += 1
+    }
+  })
+
+  expect computing >= 10 and negotiating >= 10
+}
+
+test "a node that's down hears and says nothing, until its downtime is over" {
+  var crashed_at = Map<Node, Ticks>(), deaf = Set<Node>()
+  watch(stormy(), (before, step, after) => match step {
+    :crash(node) => _ = crashed_at.get_or_insert(node, after.now)
+    :event(:restart(node)) => if after.now > 0 {
+      expect crashed_at.swap_remove(node) == after.now - 25
+    }
+    :event(event) => if crashed_at.has(event.node()) {
+      expect after.cluster == before.cluster and after.agenda.size == before.agenda.size - 1
+      expect after.network.traffic == before.network.traffic
+      if event is :deliver(_) { deaf.add(event.node()) }
+    }
+  })
+
+  expect deaf.size == 9  // Each node missed a message.
+}
+
+test "a leader that's down misses its report, and has to ask for it again" {
+  world = World { rows: 1, columns: 1, intervals: 1 }
+  setup = calm(world, Trio { ocean: 1, air: 1, ice: 1 }, :lend, Prices { worker: 0, row: 0 })
+  scripted: List<Crash> = [Crash { node: :leader(each(Component.all)), at: 1 }]
+
+  // It restarts at 501, and its order and the report take a tick each.
+  expect run(Setup { ..setup, outages: Outages { scripted, downtime: 500 } }).elapsed == 503
+}
+
+test "a lost message never arrives, and a repeated one arrives twice" {
+  var arrived = 0, traffic = Traffic {}
+  watch(stormy(), (_, step, after) => {
+    if step is :event(:deliver(_)) { arrived += 1 }
+    traffic = after.network.traffic
+    expect arrived + after.pending(other => other is :event(:deliver(_)))
+      == traffic.sent - traffic.lost + traffic.repeated
+  })
+
+  // A fifth are lost, and three in ten of the rest are repeated.
+  expect 17 <= 100 * traffic.lost / traffic.sent <= 23
+  expect 21 <= 100 * traffic.repeated / traffic.sent <= 27
+}
