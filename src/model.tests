@@ -6,7 +6,18 @@ pub data Outcome {
   exports: List<List<Int>>,       // by interval and component
 }
 
+// What each row's calculation takes, by interval, component and row.
+pub type Costs = List<List<List<Int>>>
+
 pub fn run(rows: Size, columns: Size, intervals: Size, thaw: Int?) -> Outcome {
+  evolve(rows, columns, intervals, thaw).0
+}
+
+pub fn costs(rows: Size, columns: Size, intervals: Size, thaw: Int?) -> Costs {
+  evolve(rows, columns, intervals, thaw).1
+}
+
+fn evolve(rows: Size, columns: Size, intervals: Size, thaw: Int?) -> (Outcome, Costs) {
   var fields = List.filled_by(
     3,
     part => List.filled_by(rows, row => List.filled_by(columns, column => {
@@ -14,7 +25,7 @@ pub fn run(rows: Size, columns: Size, intervals: Size, thaw: Int?) -> Outcome {
     })),
   )
 
-  var exports = List<List<Int>>()
+  var exports = List<List<Int>>(), ticks: Costs = []
   for interval in 1..=intervals {
     warmth = if interval >= (thaw else intervals + 1) { 20 } else { max(8 - interval, -22) }
     var next = copy fields, exported: List<Int> = [0, 0, 0]
@@ -50,7 +61,10 @@ pub fn run(rows: Size, columns: Size, intervals: Size, thaw: Int?) -> Outcome {
     }
 
     exports.push(exported)
+    ticks.push(List.filled_by(3, part => {
+      next[part].map(cells => cells.sum(water => [4, 3, 1 + water / 16][part]))
+    }))
   }
 
-  Outcome { fields, exports }
+  (Outcome { fields, exports }, ticks)
 }

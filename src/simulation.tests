@@ -4,6 +4,7 @@ import ./crashes { Crash }
 import ./deals { Policy, Prices }
 import ./model
 import ./networks { Percent }
+import ./plans { Allocation }
 
 fn calm(world: World, sizes: Trio<CrewSize>, policy: Policy, prices: Prices) -> Setup {
   Setup { terms: Terms { world, policy, prices }, sizes, links: Links { delay: 1 }, seed: 0 }
@@ -23,6 +24,55 @@ fn Run.outcome(self) -> model.Outcome {
 fn Run.plans(self) -> List<Frozen<Plan>> { @entries.map(entry => entry.plan) }
 
 fn Run.all_waiting(self) -> Int { Component.all.sum(component => @waiting(component)) }
+
+// Returns how long a component's slowest worker would take, if its rows cost this much.
+fn slowest_worker(allocation: Allocation, component: Component, costs: [List<Int>]) -> Int {
+  var loads = List.filled(allocation.roster.workers, 0)
+  for row, ticks in costs[Int(component)] { loads[allocation.owner(component, row)] += ticks }
+  loads.max() else panic("there are workers")
+}
+
+fn interval_ticks(allocation: Allocation, costs: [List<Int>]) -> Int {
+  Component.all.map(component => slowest_worker(allocation, component, costs)).max() else 0
+}
+
+// Returns the price of the workers that join a component, and of its rows that change hands.
+fn price_of_moves(plan: Plan, component: Component, terms: Terms) -> Int {
+  var price = 0
+  for worker in plan.now.roster.crews.at(component) {
+    if plan.before.task(worker).component != component { price += terms.prices.worker }
+  }
+
+  for row in 0..terms.world.rows {
+    if plan.before.owner(component, row) != plan.now.owner(component, row) {
+      price += terms.prices.row
+    }
+  }
+
+  price
+}
+
+// Holds a run's predictions, prices and computing times to the model's costs and to what moved.
+fn Run.audit(self, terms: Terms) {
+  world = terms.world
+  costs = model.costs(world.rows, world.columns, world.intervals, world.thaw)
+  for done, entry in @entries {
+    plan = entry.plan
+    for component in Component.all {
+      expect entry.shares.at(component).computing
+        == slowest_worker(plan.now, component, costs[done])
+      expect plan.pause(component) == price_of_moves(plan, component, terms)
+    }
+
+    if done > 0 { expect plan.before == @entries[done - 1].plan.now }
+    expect (plan.deal is none) == (plan.now == plan.before)
+    deal = plan.deal else continue
+    measured = costs[done - 1]
+    gain = interval_ticks(plan.before, measured) - interval_ticks(plan.now, measured)
+    expect deal.saving == gain * (world.intervals - done) and deal.saving > deal.cost
+    expect deal.cost == Component.all.sum(component => plan.pause(component))
+  }
+}
 
 type Few = Int where 1 <= it <= 4
 type Several = Int where 1 <= it <= 9
@@ -50,6 +100,15 @@ test "any policy under any faults gives the model's fields and exchanged totals,
   rough = run(Setup { ..setup, links: Links { delay, loss, repeats }, outages, seed })
   expect rough.outcome() == model.run(rows, columns, intervals, world.thaw)
   expect rough.plans() == run(setup).plans()
+  rough.audit(setup.terms)
+}
+
+test "every saving is predicted from what the rows really took in the interval before" {
+  prices = each(usual_prices, Prices { worker: 0, row: 0 }, Prices { worker: 3, row: 20 })
+  setup = calm(ice_age, usual_crews, each(:lend, :reshape), prices)
+  ran = run(Setup { ..setup, links: Links { delay: 9, loss: 10 }, outages: Outages { rate: 5 } })
+  expect ran.plans().any(plan => plan.deal is not none)
+  ran.audit(setup.terms)
 }
 
 test "the smallest run takes the time that it should" {
