@@ -3,8 +3,9 @@
 // it.
 import ./climate { Row, Ticks, World }
 import ./components { Component, Trio, downstream, trio }
+import ./deals { Prices }
 import ./messages { Message, Report }
-import ./plans { Plan }
+import ./plans { Plan, Task }
 import ./rosters { WorkerId }
 
 // Only a bug in the nodes can cause one of these.
@@ -12,6 +13,8 @@ pub table Breach  | message: LogLine {
   two_tasks       | "a worker served twice in one interval"
   not_one_owner   | "a row didn't have exactly one owner"
   out_of_step     | "an interval began before the last one had ended"
+  unpaid_move     | "a worker or a row moved when the predicted saving didn't exceed the cost"
+  misquoted       | "a deal's saving or cost didn't match what was measured and what moved"
   water_changed   | "water was made or lost"
   climate_changed | "redistribution changed a cell or an exchanged total"
 }
@@ -27,15 +30,17 @@ pub data Entry { plan: Frozen<Plan>, shares: Trio<Share> }
 
 pub type Ledger {
   world: World,
+  prices: Prices,
   plan: Frozen<Plan>,
   reports: Map<WorkerId, Timed> = Map(),   // for the plan's interval
+  earlier: Map<WorkerId, Timed> = Map(),   // for the one before it
   pub readonly entries: List<Entry> = [],  // for the intervals that have ended
 }
 
 type Timed { report: Frozen<Report>, at: Ticks }
 
-pub fn Ledger.new(world: World, first_plan: Frozen<Plan>) -> Ledger {
-  Ledger { world, plan: first_plan }
+pub fn Ledger.new(world: World, prices: Prices, first_plan: Frozen<Plan>) -> Ledger {
+  Ledger { world, prices, plan: first_plan }
 }
 
 // Returns the latest interval that has begun.
@@ -46,7 +51,7 @@ pub fn Ledger.observe(edit self, now: Ticks, message: Message) {
     :to_worker(_, :order(plan)) if plan.interval > @interval() => {
       if plan.interval != @entries.size + 1 { fail Breach.out_of_step }
       @plan = plan
-      @reports = Map()
+      @earlier = replace(edit @reports, Map())
     }
     :to_leader(_, :report(report)) if report.interval >= @interval() => @record(now, report)
     else => {}
@@ -63,6 +68,7 @@ fn Ledger.record(edit self, now: Ticks, report: Frozen<Report>) {
   @reports[report.worker] = Timed { report, at: now }
   if @reports.size < @plan.now.roster.workers { return }
   for component in Component.all { @check_owners(component) }
+  if @interval() > 1 { @check_moves() }
   @entries.push(Entry { plan: @plan, shares: trio(component => @share(component, now)) })
 }
 
@@ -78,6 +84,55 @@ fn Ledger.check_owners(self, component: Component) {
   }
 
   if owners.any(count => count != 1) { fail Breach.not_one_owner }
+}
+
+fn Ledger.earlier_task(self, worker: WorkerId) -> Task {
+  @earlier.get(worker)?.report.task else panic("an interval ends when every worker has reported")
+}
+
+// Works out the saving and the cost again, from the reports and without the leaders' code.
+fn Ledger.check_moves(self) {
+  has_moved = @reports.any((worker, timed) => timed.report.task != @earlier_task(worker))
+  if not has_moved and @plan.deal is none { return }
+
+  saving = @gain() * (@world.intervals - @entries.size)
+  cost = @price_of_moves()
+  if saving <= cost { fail Breach.unpaid_move }
+  if @plan.deal?.saving != saving or @plan.deal?.cost != cost { fail Breach.misquoted }
+}
+
+// Returns how much shorter the earlier interval would have been with this one's tasks.
+fn Ledger.gain(self) -> Int {
+  var measured = trio(_ => List.filled(@world.rows, 0)), before = 0, after = 0
+  for _, timed in @earlier {
+    task = timed.report.task
+    for at, ticks in timed.report.row_ticks {
+      measured.at(task.component)[task.block.first + at] = ticks
+    }
+
+    before = max(before, timed.report.row_ticks.sum())
+  }
+
+  for _, timed in @reports {
+    task = timed.report.task
+    after = max(after, measured.at(task.component)[task.block.first..task.block.end].sum())
+  }
+
+  before - after
+}
+
+fn Ledger.price_of_moves(self) -> Int {
+  var price = 0
+  for worker, timed in @reports {
+    (was, task) = (@earlier_task(worker), timed.report.task)
+    is_lent = task.component != was.component
+    if is_lent { price += @prices.worker }
+    for row in task.block.first..task.block.end {
+      if is_lent or not was.block.has(row) { price += @prices.row }
+    }
+  }
+
+  price
 }
 
 fn Ledger.share(self, component: Component, end: Ticks) -> Share {

@@ -1,11 +1,13 @@
-import ./deals { Prices, offer }
+import ./deals { offer }
 import ./grids { Block }
-import ./plans { Task }
+import ./plans { Allocation }
 
 const world = World { rows: 2, columns: 1, intervals: 2 }
 
-fn new_ledger() -> Ledger {
-  Ledger(world, Frozen.of(Plan.first(world, Trio { ocean: 2, air: 1, ice: 1 })))
+const free = Prices { worker: 0, row: 0 }
+
+fn new_ledger(prices: Prices = free) -> Ledger {
+  Ledger(world, prices, Frozen.of(Plan.first(world, Trio { ocean: 2, air: 1, ice: 1 })))
 }
 
 // Each row took 5 ticks, and the worker imported 100 more than its number.
@@ -62,10 +64,79 @@ test "a row with two owners or none is caught" {
 
 test "a leader that doesn't wait for the others is caught" {
   var ledger = new_ledger()
-  free = Prices { worker: 0, row: 0 }
   offers = trio(component => offer(ledger.plan.now.grids.at(component), [1, 1], 4, :fixed, free))
   early = Frozen.of(ledger.plan.next(offers, 2))
   expect ledger.observe(1, :to_worker(0, :order(early))) fails :out_of_step
+}
+
+// Every worker reports its task in this allocation. An ice row took `ice_ticks`, and the others 1.
+fn Ledger.hear_all(edit self, interval: Size, allocation: Allocation, ice_ticks: Ticks) {
+  for worker in 0..4 {
+    task = allocation.task(worker)
+    ticks: Ticks = if task.component is :ice { ice_ticks } else { 1 }
+    row_ticks = List.filled(task.block.end - task.block.first, ticks)
+    report = Report { interval, worker, task, row_ticks, imported: 0, final_rows: [] }
+    @observe(1, :to_leader(task.component, :report(Frozen.of(report))))
+  }
+}
+
+// Announces the second plan, as the leaders would make it if an ice row took 10 ticks. Lending the
+// ice a worker would then save 10, and move two rows.
+fn Ledger.announce(edit self, prices: Prices) -> Plan {
+  offers = trio(component => {
+    row_ticks = List.filled(2, Ticks(if component is :ice { 10 } else { 1 }))
+    offer(@plan.now.grids.at(component), row_ticks, 4, :lend, prices)
+  })
+
+  plan = @plan.next(offers, 2)
+  @observe(1, :to_worker(0, :order(Frozen.of(plan))))
+  plan
+}
+
+const fair = Prices { worker: 5, row: 2 }
+
+test "a transfer that saves more than it costs is accepted" {
+  var ledger = new_ledger(fair)
+  ledger.hear_all(1, ledger.plan.now, 10)
+  plan = ledger.announce(fair)
+  expect plan.deal?.saving == 10 and plan.deal?.cost == 9
+  expect ledger.hear_all(2, plan.now, 10) succeeds
+}
+
+test "a transfer that only breaks even is caught" {
+  (prices, ice_ticks) = each((fair, 9), (Prices { worker: 6, row: 2 }, 10))
+  var ledger = new_ledger(prices)
+  ledger.hear_all(1, ledger.plan.now, ice_ticks)
+  plan = ledger.announce(fair)
+  expect ledger.hear_all(2, plan.now, 10) fails :unpaid_move
+}
+
+test "a deal that pays, but was bid from the wrong measurements or prices, is caught" {
+  (prices, ice_ticks) = each((fair, 11), (Prices { worker: 5, row: 1 }, 10))
+  var ledger = new_ledger(prices)
+  ledger.hear_all(1, ledger.plan.now, ice_ticks)
+  plan = ledger.announce(fair)
+  expect ledger.hear_all(2, plan.now, 10) fails :misquoted
+}
+
+test "a deal that the workers ignore is caught" {
+  var ledger = new_ledger(fair)
+  ledger.hear_all(1, ledger.plan.now, 10)
+  plan = ledger.announce(fair)
+  expect ledger.hear_all(2, plan.before, 10) fails :unpaid_move
+}
+
+test "a move that no deal asked for is caught" {
+  var ledger = new_ledger(fair)
+  ledger.hear_all(1, ledger.plan.now, 10)
+  expect ledger.announce(Prices { worker: 99, row: 2 }).deal is none
+  lent = Plan.first(world, Trio { ocean: 1, air: 1, ice: 2 }).now
+  expect ledger.hear_all(2, lent, 10) fails :unpaid_move
+}
+
+test "a report for an interval that hasn't begun is caught" {
+  var ledger = new_ledger()
+  expect ledger.hear_all(2, ledger.plan.now, 10) fails :out_of_step
 }
 
 test "one unit of water too many is caught" {
