@@ -41,6 +41,9 @@ pub fn offer(
   policy: Policy,
   prices: Prices,
 ) -> Offer {
+  claim grid.rows() == row_ticks.size
+  claim every change in result.changes { change.grid.rows() == row_ticks.size }
+
   // Every quote is worked out from the measured ticks and the prices.
   claim result.stay == quote(grid, grid, row_ticks, prices)
   claim every change in result.changes { change == quote(grid, change.grid, row_ticks, prices) }
@@ -88,7 +91,7 @@ pub spec fn was_offered(offers: Trio<Offer>, quotes: Trio<Quote>) -> Bool {
     and offers.ice.includes(quotes.ice)
 }
 
-spec fn Offer.includes(self, quoted: Quote) -> Bool { quoted == @stay or @changes.has(quoted) }
+pub spec fn Offer.includes(self, quoted: Quote) -> Bool { quoted == @stay or @changes.has(quoted) }
 
 // Returns the deal that saves the most after its cost, or none if no deal pays. Of equally good
 // deals, it takes one that transfers the fewest workers.

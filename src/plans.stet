@@ -3,7 +3,7 @@ import ./climate { Positive, World }
 import ./components { Component, Trio, trio }
 import ./deals { Deal, Offer, pays, settle, was_offered }
 import ./grids { Block, Grid, balance }
-import ./rosters { CrewSize, Roster, WorkerId, one_post }
+import ./rosters { CrewSize, Roster, WorkerId, keeps_seats, one_post }
 
 pub type Allocation { pub readonly roster: Roster, pub readonly grids: Trio<Grid> }
   claim every component: Component {
@@ -52,6 +52,10 @@ pub fn Plan.first(world: World, sizes: Trio<CrewSize>) -> Plan {
 pub fn Plan.next(self, offers: Trio<Offer>, intervals: Positive) -> Plan {
   require @interval < intervals
   claim result.interval == @interval + 1 and result.before == @now
+  claim result.now.roster.workers == @now.roster.workers
+  claim every component: Component {
+    keeps_seats(@now.roster.crews.at(component), result.now.roster.crews.at(component))
+  }
 
   // No worker or row moves unless the grids that are adopted were quoted on terms that pay.
   claim match result.deal {

@@ -78,6 +78,11 @@ pub fn Roster.resized(self, sizes: Trio<CrewSize>) -> Roster {
   claim result.workers == @workers and result.sizes() == sizes
   claim if sizes == @sizes() { result == self }
 
+  // A seat that's kept has the same worker, and a new one goes to a worker from another component.
+  claim every component: Component {
+    keeps_seats(@crews.at(component), result.crews.at(component))
+  }
+
   var crews = @crews, lent = List<WorkerId>()
   release(edit crews.ocean, sizes.ocean, edit lent)
   release(edit crews.air, sizes.air, edit lent)
@@ -85,7 +90,26 @@ pub fn Roster.resized(self, sizes: Trio<CrewSize>) -> Roster {
   recruit(edit crews.ocean, sizes.ocean, edit lent)
   recruit(edit crews.air, sizes.air, edit lent)
   recruit(edit crews.ice, sizes.ice, edit lent)
-  Roster { workers: @workers, crews }
+  next = Roster { workers: @workers, crews }
+  prove every component: Component {
+    keeps_seats(@crews.at(component), next.crews.at(component))
+  } by {
+    spec was = @crews.at(component)
+    spec now = next.crews.at(component)
+    prove every seat in 0..min(was.size, now.size) { now[seat] == was[seat] }
+    prove every seat in was.size..now.size { not was.has(now[seat]) } by {
+      one_post(next, now[seat], component, seat)
+      if was.find(now[seat]) is some(other) { one_post(next, now[seat], component, other) }
+    }
+  }
+
+  next
+}
+
+pub spec fn keeps_seats(was: [WorkerId], now: [WorkerId]) -> Bool {
+  every seat, worker in now {
+    if seat < was.size { worker == was[seat] } else { not was.has(worker) }
+  }
 }
 
 fn release(edit crew: List<WorkerId>, size: Size, edit lent: List<WorkerId>) {
@@ -98,7 +122,8 @@ fn recruit(edit crew: List<WorkerId>, size: Size, edit lent: List<WorkerId>) {
 
 fn hand_over(edit from: List<WorkerId>, count: Size, edit to: List<WorkerId>) {
   require count <= from.size
-  claim from.size == old from.size - count and to.size == old to.size + count
+  claim from == (old from)[..old from.size - count]
+  claim to == old to + (old from)[old from.size - count..]
   claim every worker: Int {
     from.count(held => held == worker) + to.count(held => held == worker)
       == (old from).count(held => held == worker) + (old to).count(held => held == worker)
