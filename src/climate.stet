@@ -1,7 +1,9 @@
 // The toy physics. Each component has a grid of cells that hold whole units of water, with a row
 // for each latitude from pole to pole. In an interval, every row is split into parcels, the parcels
 // for each row are added up, and the row drifts east. None of this knows about workers.
-import ./components { Component, downstream }
+part undivided
+
+import ./components { Component, downstream, upstream }
 
 // A count or a number of ticks from the command line. The bound keeps the arithmetic on any run
 // that fits in memory within 64 bits.
@@ -35,6 +37,8 @@ table drift(component: Component) -> Divisor {
 }
 
 pub fn World.first_row(self, component: Component, index: Size) -> Row {
+  claim result.component == component and result.index == index and @is_right(0, result)
+
   cells = List.filled_by(@columns, column => first_cell(component, index, column))
   Row { component, index, cells }
 }
@@ -69,13 +73,30 @@ fn outflow(component: Component, water: Water, temperature: Int) -> Water {
 
 // Splits a row into what stays, what crosses the border, and what spreads north and south. What
 // would spread past a pole stays in its row.
-pub fn World.split(self, interval: Int, row: Row) -> List<Parcel> {
+pub fn World.split(self, interval: Size, row: Row) -> List<Parcel> {
   require row.index < @rows
   claim every parcel in result { parcel.row < @rows and parcel.cells.size == row.cells.size }
   claim every column, water in row.cells { result.sum(parcel => parcel.cells[column]) == water }
+  claim if interval >= 1 and @is_right(interval - 1, row) {
+    @is_split(interval, row.component, row.index, result)
+  }
 
   var kept = List<Water>(), border = List<Water>(), spreading = List<Water>()
   for column, water in row.cells {
+    invariant kept.size == column and border.size == column and spreading.size == column
+    invariant if interval >= 1 and @is_right(interval - 1, row) {
+      every done in 0..column {
+        kept[done] == @kept(interval, row.component, row.index, done)
+          and border[done] == @crossing(interval, row.component, row.index, done)
+          and spreading[done] == @spreading(interval, row.component, row.index, done)
+      }
+    }
+
+    invariant if interval >= 1 and @is_right(interval - 1, row) {
+      border.sum()
+        == range_list(0, column).sum(done => @crossing(interval, row.component, row.index, done))
+    }
+
     leaving = outflow(row.component, water, @temperature(interval, row.index, column))
     share = (water - leaving) / spread(row.component)
     border.push(leaving)
@@ -103,11 +124,18 @@ pub fn Row.absorb(edit self, parcel: Parcel) {
 // Does the row's calculation for an interval, and returns the simulated time that it took.
 pub fn Row.advance(edit self) -> Ticks {
   claim @cells.sum() == (old @cells).sum()
+  claim is_advanced(old self, self, result)
 
   divisor = drift(@component)
   last = @cells.last() else return 0
   var arriving = last / divisor, ticks = 0
   for column in 0..@cells.size {
+    invariant @cells.size == old @cells.size and @cells[column..] == (old @cells)[column..]
+    invariant arriving == (old @cells)[west(column, @cells.size)] / divisor
+    invariant every done in 0..column { @cells[done] == drifted(old self, done) }
+    invariant ticks == (old @cells)[..column].sum(water => cell_ticks(@component, water))
+    invariant @cells.sum() + arriving == (old @cells).sum() + last / divisor
+
     water = @cells[column]
     ticks += cell_ticks(@component, water)
     @cells[column] = water - water / divisor + arriving
