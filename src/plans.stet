@@ -13,6 +13,10 @@ pub type Allocation { pub readonly roster: Roster, pub readonly grids: Trio<Grid
 // The rows that one worker owns.
 pub data Task { component: Component, block: Block }
 
+pub spec fn Task.has(self, component: Component, row: Int) -> Bool {
+  component == @component and @block.first <= row < @block.end
+}
+
 pub fn Allocation.task(self, worker: WorkerId) -> Task {
   post = @roster.post(worker)
   Task { component: post.component, block: @grids.at(post.component).block(post.seat) }
@@ -39,6 +43,14 @@ pub type Plan {
   pub readonly before: Allocation,
   pub readonly now: Allocation,
   pub readonly deal: Deal?,
+}
+
+// Says that this is a plan for the world's rows, with the same workers before and after.
+pub spec fn Plan.covers(self, world: World) -> Bool {
+  @interval >= 1 and @before.roster.workers == @now.roster.workers and every component: Component {
+    @before.grids.at(component).rows() == world.rows
+      and @now.grids.at(component).rows() == world.rows
+  }
 }
 
 // Nothing has been measured yet, so all rows count the same.

@@ -1,10 +1,10 @@
 // The rules that a worker follows. In each interval it gets an order, ships its old rows' parcels,
 // waits for the parcels of its new rows, computes them, saves them and reports to its leader.
-import ./climate { Parcel, Row, World }
+import ./climate { Row, World }
 import ./messages { Action, Report, Shipment, ToWorker }
 import ./plans { Plan }
 import ./rosters { WorkerId }
-import ./routes { assemble, border_total, dispatch, senders }
+import ./routes { Work, pack, senders, work }
 
 pub type Worker { id: WorkerId, world: World, saved: Saved, memory: Memory = Memory {} }
 
@@ -77,9 +77,8 @@ fn Worker.obey(edit self, plan: Frozen<Plan>) -> List<Action> {
 
 // Works out what to send and what to wait for, and starts to compute if nothing is missing.
 fn Worker.prepare(edit self, plan: Frozen<Plan>) -> List<Action> {
-  parcels = @saved.rows.flat_map(row => @world.split(plan.interval, row))
   @memory.outbox = Map()
-  for receiver, share in dispatch(parcels, plan.now) {
+  for receiver, share in pack(@world, plan, @id, @saved.rows) {
     shipment = Frozen.of(Shipment { interval: plan.interval, sender: @id, parcels: share })
     if receiver == @id {
       @memory.inbox[@id] = shipment
@@ -116,21 +115,18 @@ fn Worker.accept(edit self, shipment: Frozen<Shipment>) -> List<Action> {
 
 fn Worker.compute(edit self, plan: Frozen<Plan>) -> Action {
   task = plan.now.task(@id)
-  var parcels = List<Parcel>()
-  for _, shipment in @memory.inbox { parcels.extend(shipment.parcels) }
+  Work { rows, row_ticks, imported } = take work(@world, plan, @id, @memory.inbox)
   @memory.inbox = Map()
 
-  var rows = assemble(@world, task, parcels)
   var report = Report {
     interval: plan.interval,
     worker: @id,
     task,
-    row_ticks: [],
-    imported: border_total(parcels),
+    row_ticks,
+    imported,
     final_rows: [],
   }
 
-  for edit row in rows { report.row_ticks.push(row.advance()) }
   if plan.interval == @world.intervals { report.final_rows = rows }
   ticks = plan.pause(task.component) + report.row_ticks.sum()
   @memory.in_progress = Outcome { rows, report: Frozen.of(report) }

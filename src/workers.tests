@@ -1,3 +1,4 @@
+import ./climate { Parcel }
 import ./components { Trio, trio }
 import ./deals { Prices, offer }
 
