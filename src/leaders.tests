@@ -1,4 +1,3 @@
-import ./climate { Ticks }
 import ./components { trio }
 
 const terms = Terms {

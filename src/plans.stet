@@ -55,6 +55,9 @@ pub spec fn Plan.covers(self, world: World) -> Bool {
 
 // Nothing has been measured yet, so all rows count the same.
 pub fn Plan.first(world: World, sizes: Trio<CrewSize>) -> Plan {
+  claim result.interval == 1 and result.covers(world) and result.before == result.now
+  claim result.now.roster.sizes() == sizes and result.deal is none
+
   grids = trio(component => balance(List.filled(world.rows, 1), sizes.at(component)))
   now = Allocation { roster: Roster(sizes), grids }
   Plan { interval: 1, before: now, now, deal: none }
