@@ -2,6 +2,7 @@
 // next.
 import ./climate { Row }
 import ./components { Component, Trio, trio }
+import ./courses { Course, is_final }
 import ./leaders { Leader, Terms }
 import ./messages { Action, Message }
 import ./plans { Plan }
@@ -25,9 +26,23 @@ pub fn Event.node(self) -> Node {
   }
 }
 
+// A node may crash, retry or finish at any time, so only what's delivered is limited.
+pub spec fn Event.follows(self, course: Course) -> Bool {
+  if self is :deliver(message) { course.allows(message) } else { true }
+}
+
 pub type Cluster { leaders: Trio<Leader>, workers: List<Worker> }
 
+pub spec fn Cluster.follows(self, course: Course) -> Bool {
+  (every component: Component { @leaders.at(component).follows(course, component) })
+    and every id, worker in @workers { worker.follows(course, id) }
+}
+
 pub fn Cluster.new(terms: Terms, first_plan: Frozen<Plan>) -> Cluster {
+  claim every course: Course {
+    if course.terms == terms and course.plan(1) == first_plan { result.follows(course) }
+  }
+
   Cluster {
     leaders: trio(component => Leader(component, terms, first_plan)),
     workers: List.filled_by(
@@ -43,6 +58,14 @@ pub fn Cluster.nodes(self) -> List<Node> {
 }
 
 pub fn Cluster.handle(edit self, event: Event) -> List<Action> {
+  // This holds for any order of events, so no loss, delay, repeat or crash can take a run off
+  // course.
+  claim every course: Course {
+    if (old self).follows(course) and event.follows(course) {
+      @follows(course) and course.allows_all(result)
+    }
+  }
+
   match event {
     :deliver(:to_leader(component, message)) => @leaders.at(component).receive(message)
     :deliver(:to_worker(id, message)) => @workers[id].receive(message)
@@ -63,6 +86,14 @@ pub fn Cluster.is_waiting(self, node: Node) -> Bool {
 
 // Returns the final fields, once all three leaders have them.
 pub fn Cluster.fields(self) -> Trio<List<Row>>? {
+  claim every course: Course {
+    if @follows(course) and result is some(fields) {
+      every component: Component {
+        is_final(course.terms.world, component, fields.at(component))
+      }
+    }
+  }
+
   if Component.all.any(component => @is_waiting(:leader(component))) { return none }
   trio(
     component => @leaders.at(component).field() else panic("a leader waits until it has a field")

@@ -3,6 +3,7 @@ import random
 import ./climate { Row, Ticks }
 import ./clusters { Cluster, Event, Node }
 import ./components { Component, Trio }
+import ./courses { Course, is_final }
 import ./crashes { Outages }
 import ./leaders { Terms }
 import ./ledgers { Entry, Ledger, check_water }
@@ -18,6 +19,9 @@ pub data Setup {
   outages: Outages = Outages {},
   seed: Int,
 }
+
+// The network, the crashes and the seed have no part in this.
+pub spec fn Setup.course(self) -> Course { Course { terms: @terms, sizes: @sizes } }
 
 pub data Run {
   entries: List<Entry>,
@@ -53,9 +57,26 @@ type Simulation {
   crashes: Size = 0,
 }
 
+spec fn Simulation.follows(self, course: Course) -> Bool {
+  @cluster.follows(course) and every item in @agenda.items() { item.step.follows(course) }
+}
+
+spec fn Step.follows(self, course: Course) -> Bool {
+  if self is :event(event) { event.follows(course) } else { true }
+}
+
 pub fn run(setup: Setup) -> Run {
+  // Whatever the policy, the crews and the faults, the fields are those of the undivided climate.
+  claim if succeeds {
+    every component: Component {
+      is_final(setup.terms.world, component, result.fields.at(component))
+    }
+  }
+
   var simulation = Simulation(setup)
   loop {
+    invariant simulation.follows(setup.course())
+
     simulation.step()
     fields = simulation.cluster.fields() else continue
     return Run {
@@ -70,6 +91,8 @@ pub fn run(setup: Setup) -> Run {
 }
 
 fn Simulation.new(setup: Setup) -> Simulation {
+  claim result.follows(setup.course())
+
   world = setup.terms.world
   plan = Frozen.of(Plan.first(world, setup.sizes))
   var simulation = Simulation {
@@ -91,11 +114,19 @@ fn Simulation.new(setup: Setup) -> Simulation {
 }
 
 fn Simulation.schedule(edit self, at: Ticks, take step: Step) {
+  claim every course: Course {
+    if (old self).follows(course) and (old step).follows(course) { @follows(course) }
+  }
+
   @agenda.push(Scheduled { at, order: @scheduled, step }, is_earlier)
   @scheduled += 1
 }
 
 fn Simulation.step(edit self) {
+  claim every course: Course {
+    if (old self).follows(course) and succeeds { @follows(course) }
+  }
+
   next = @agenda.pop(is_earlier) else panic("a leader retries until it has its field")
   @now = next.at
   interval = @ledger.interval()
@@ -108,6 +139,10 @@ fn Simulation.step(edit self) {
 }
 
 fn Simulation.handle(edit self, event: Event) {
+  claim every course: Course {
+    if (old self).follows(course) and event.follows(course) and succeeds { @follows(course) }
+  }
+
   node = event.node()
   if event is :restart(_) { _ = @down.swap_remove(node) }
   if event is :retry(_) { _ = @retrying.swap_remove(node) }
@@ -123,6 +158,10 @@ fn Simulation.handle(edit self, event: Event) {
 // The node's calculation stops, and it hears nothing until it restarts. What it has already sent is
 // still on its way.
 fn Simulation.crash(edit self, node: Node) {
+  claim every course: Course {
+    if (old self).follows(course) { @follows(course) }
+  }
+
   if @down.has(node) { return }
   @down.add(node)
   @crashes += 1
@@ -136,6 +175,10 @@ fn Simulation.crash(edit self, node: Node) {
 // Spreads the new interval's crashes over roughly the time that it would take without them, with
 // enough to spare that some land in the negotiation at its end.
 fn Simulation.draw_crashes(edit self) {
+  claim every course: Course {
+    if (old self).follows(course) { @follows(course) }
+  }
+
   var span = 3 * @patience
   if @ledger.entries.last() is some(entry) {
     span += max(
@@ -150,6 +193,10 @@ fn Simulation.draw_crashes(edit self) {
 }
 
 fn Simulation.perform(edit self, node: Node, action: Action) {
+  claim every course: Course {
+    if (old self).follows(course) and course.allows_all([action]) and succeeds { @follows(course) }
+  }
+
   match action {
     :send(message) => {
       @ledger.observe(@now, message)
