@@ -1,12 +1,16 @@
 // An observer that sees each message as it's sent. It keeps the accounts of time and of exchanged
 // water, and checks the rules against what the workers say that they really computed. No node reads
 // it.
+part totals
+
 import ./climate { Row, Ticks, World }
-import ./components { Component, Trio, downstream, trio }
+import ./components { Component, Trio, downstream, trio, upstream }
+import ./courses { Course }
 import ./deals { Prices }
 import ./messages { Message, Report }
-import ./plans { Plan, Task }
+import ./plans { Plan, Task, one_owner }
 import ./rosters { WorkerId }
+import ./routes { imports }
 
 // Only a bug in the nodes can cause one of these.
 pub table Breach  | message: LogLine {
@@ -39,6 +43,23 @@ pub type Ledger {
 
 type Timed { report: Frozen<Report>, at: Ticks }
 
+// Says that an entry has the course's plan, and the undivided climate's exchanged totals.
+pub spec fn Entry.follows(self, course: Course) -> Bool {
+  course.has_plan(@plan) and every component: Component {
+    @shares.at(component).exported == course.terms.world.all_exported(@plan.interval, component)
+  }
+}
+
+pub spec fn Ledger.follows(self, course: Course) -> Bool {
+  course.has_plan(@plan)
+    and (every entry in @entries { entry.follows(course) })
+    and every worker, timed in @reports {
+      course.has_report(timed.report)
+        and timed.report.worker == worker
+        and timed.report.interval == @plan.interval
+    }
+}
+
 pub fn Ledger.new(world: World, prices: Prices, first_plan: Frozen<Plan>) -> Ledger {
   Ledger { world, prices, plan: first_plan }
 }
@@ -47,6 +68,10 @@ pub fn Ledger.new(world: World, prices: Prices, first_plan: Frozen<Plan>) -> Led
 pub fn Ledger.interval(self) -> Size { @plan.interval }
 
 pub fn Ledger.observe(edit self, now: Ticks, message: Message) {
+  claim every course: Course {
+    if (old self).follows(course) and course.allows(message) and succeeds { @follows(course) }
+  }
+
   match message {
     :to_worker(_, :order(plan)) if plan.interval > @interval() => {
       if plan.interval != @entries.size + 1 { fail Breach.out_of_step }
@@ -59,6 +84,15 @@ pub fn Ledger.observe(edit self, now: Ticks, message: Message) {
 }
 
 fn Ledger.record(edit self, now: Ticks, report: Frozen<Report>) {
+  claim every course: Course {
+    if (old self).follows(course)
+        and course.has_report(report)
+        and report.interval >= old @plan.interval
+        and succeeds {
+      @follows(course)
+    }
+  }
+
   if report.interval > @interval() { fail Breach.out_of_step }
   if @reports.get(report.worker) is some(first) {
     if first.report.task != report.task { fail Breach.two_tasks }
@@ -136,6 +170,12 @@ fn Ledger.price_of_moves(self) -> Int {
 }
 
 fn Ledger.share(self, component: Component, end: Ticks) -> Share {
+  claim every course: Course {
+    if @follows(course) and @reports.size >= @plan.now.roster.workers {
+      result.exported == course.terms.world.all_exported(@plan.interval, component)
+    }
+  }
+
   var computing = 0, finished = 0
   for timed in @reports_of(component) {
     computing = max(computing, timed.report.row_ticks.sum())
@@ -143,6 +183,16 @@ fn Ledger.share(self, component: Component, end: Ticks) -> Share {
   }
 
   exported = @reports_of(downstream(component)).sum(timed => timed.report.imported)
+  prove exported
+    == @reports.entry_list().sum(entry => entry.value.imported_by(downstream(component)))
+  prove every course: Course {
+    if @follows(course) and @reports.size >= @plan.now.roster.workers {
+      exported == course.terms.world.all_exported(@plan.interval, component)
+    }
+  } by {
+    imports_add_up(course.terms.world, @plan, @reports, downstream(component))
+  }
+
   Share { computing, waiting: end - finished, exported }
 }
 

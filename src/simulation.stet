@@ -58,7 +58,9 @@ type Simulation {
 }
 
 spec fn Simulation.follows(self, course: Course) -> Bool {
-  @cluster.follows(course) and every item in @agenda.items() { item.step.follows(course) }
+  @cluster.follows(course)
+    and @ledger.follows(course)
+    and every item in @agenda.items() { item.step.follows(course) }
 }
 
 spec fn Step.follows(self, course: Course) -> Bool {
@@ -71,6 +73,11 @@ pub fn run(setup: Setup) -> Run {
     every component: Component {
       is_final(setup.terms.world, component, result.fields.at(component))
     }
+  }
+
+  // So are the exchanged totals, and the plans are the ones that the terms and the crews decide.
+  claim if succeeds {
+    every entry in result.entries { entry.follows(setup.course()) }
   }
 
   var simulation = Simulation(setup)

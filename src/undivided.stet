@@ -100,6 +100,10 @@ pub spec fn World.exported(self, interval: Size, component: Component, row: Size
   range_list(0, @columns).sum(column => @crossing(interval, component, row, column))
 }
 
+pub spec fn World.all_exported(self, interval: Size, component: Component) -> Int {
+  range_list(0, @rows).sum(row => @exported(interval, component, row))
+}
+
 // What a row's calculation takes in an interval.
 pub spec fn World.ticks(self, interval: Size, component: Component, row: Size) -> Int {
   opaque
