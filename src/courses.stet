@@ -11,7 +11,7 @@ import ./messages { Action, Bid, Message, Report, Shipment }
 import ./plans { Plan, Task }
 import ./rosters { CrewSize, WorkerId }
 import ./routes { are_measured, are_right, imports, is_shipment }
-import ./transfers { is_negotiated, offer_after, plan_after }
+import ./transfers { is_justified, moves_pay, offer_after, plan_after }
 
 pub data Course { terms: Terms, sizes: Trio<CrewSize> }
 
@@ -61,6 +61,32 @@ pub spec fn Course.has_plan(self, plan: Plan) -> Bool { @plan(plan.interval) == 
 pub proof fn plans_join(course: Course, plan: Plan, next: Plan) {
   require course.has_plan(plan), course.has_plan(next), next.interval == plan.interval + 1
   claim next.before == plan.now
+}
+
+pub spec fn all_measured(world: World, interval: Size) -> Trio<List<Ticks>> {
+  Trio {
+    ocean: measured(world, interval, :ocean),
+    air: measured(world, interval, :air),
+    ice: measured(world, interval, :ice),
+  }
+}
+
+// Each change is predicted to pay, by what the rows really took in the interval before it.
+pub proof fn plans_pay(course: Course, plan: Plan, next: Plan) {
+  require course.has_plan(plan), course.has_plan(next), next.interval == plan.interval + 1
+  claim is_justified(next, plan, all_measured(course.terms.world, plan.interval), course.terms)
+
+  if course.offer(plan, :ocean) is some(ocean)
+      and course.offer(plan, :air) is some(air)
+      and course.offer(plan, :ice) is some(ice) {
+    moves_pay(
+      next,
+      plan,
+      all_measured(course.terms.world, plan.interval),
+      Trio { ocean, air, ice },
+      course.terms,
+    )
+  }
 }
 
 pub proof fn plans_go_on(course: Course, plan: Plan, offers: Trio<Offer>, next: Plan) {

@@ -21,11 +21,20 @@ pub data Offer { stay: Quote, changes: List<Quote> }
 // The saving is for the whole of the remaining run.
 pub data Deal { quotes: Trio<Quote>, saving: Int, cost: Int }
 
-pub fn quote(current: Grid, take grid: Grid, row_ticks: [Ticks], prices: Prices) -> Quote {
-  claim result.grid == old grid and result.ticks == result.grid.ticks(row_ticks)
-  claim result.pause
-    == prices.worker * max(result.grid.seats() - current.seats(), 0)
-      + prices.row * current.rows_moved(result.grid)
+// Says that a quote's time is that of its slowest block, and that its pause is the price of the
+// seats gained and the rows that change seat.
+pub spec fn Quote.is_true(self, current: Grid, row_ticks: [Ticks], prices: Prices) -> Bool {
+  current.rows() == row_ticks.size
+    and @grid.rows() == row_ticks.size
+    and @ticks == @grid.slowest_of(row_ticks, @grid.seats())
+    and @pause
+      == prices.worker * max(@grid.seats() - current.seats(), 0)
+        + prices.row * range_list(0, row_ticks.size)
+          .count(row => current.owner(row) != @grid.owner(row))
+}
+
+fn quote(current: Grid, take grid: Grid, row_ticks: [Ticks], prices: Prices) -> Quote {
+  claim result.grid == old grid and result.is_true(current, row_ticks, prices)
 
   joining = max(grid.seats() - current.seats(), 0)
   pause = prices.worker * joining + prices.row * current.rows_moved(grid)
@@ -41,12 +50,9 @@ pub fn offer(
   policy: Policy,
   prices: Prices,
 ) -> Offer {
-  claim grid.rows() == row_ticks.size
-  claim every change in result.changes { change.grid.rows() == row_ticks.size }
-
   // Every quote is worked out from the measured ticks and the prices.
-  claim result.stay == quote(grid, grid, row_ticks, prices)
-  claim every change in result.changes { change == quote(grid, change.grid, row_ticks, prices) }
+  claim result.stay.grid == grid and result.stay.is_true(grid, row_ticks, prices)
+  claim every change in result.changes { change.is_true(grid, row_ticks, prices) }
 
   sizes: List<Size> = match policy {
     :lend => List.filled_by(workers - 2, at => at + 1)  // The other two keep a worker each.

@@ -38,9 +38,22 @@ pub fn Grid.ticks(self, row_ticks: [Ticks]) -> Ticks {
   require row_ticks.size == @rows()
   claim every seat in 0..@seats() { row_ticks[@cuts[seat]..@cuts[seat + 1]].sum() <= result }
   claim any seat in 0..@seats() { row_ticks[@cuts[seat]..@cuts[seat + 1]].sum() == result }
+  claim result == @slowest_of(row_ticks, @seats())
 
   totals = List.filled_by(@seats(), seat => row_ticks[@cuts[seat]..@cuts[seat + 1]].sum())
   totals.max() else panic("a grid has a seat")
+}
+
+// The same for the first `seats` blocks, in a form that always has a value.
+pub spec fn Grid.slowest_of(self, row_ticks: [Ticks], seats: Int) -> Int {
+  claim if row_ticks.size == @rows() and 1 <= seats <= @seats() {
+    (every seat in 0..seats { row_ticks[@cuts[seat]..@cuts[seat + 1]].sum() <= result })
+      and any seat in 0..seats { row_ticks[@cuts[seat]..@cuts[seat + 1]].sum() == result }
+  }
+
+  if row_ticks.size != @rows() or seats < 1 or seats > @seats() { return 0 }
+  last = row_ticks[@cuts[seats - 1]..@cuts[seats]].sum()
+  if seats == 1 { last } else { max(@slowest_of(row_ticks, seats - 1), last) }
 }
 
 // Counts the rows that have another seat in `next`.

@@ -5,12 +5,14 @@ part totals
 
 import ./climate { Row, Ticks, World }
 import ./components { Component, Trio, downstream, trio, upstream }
-import ./courses { Course }
+import ./courses { Course, all_measured, plans_pay }
 import ./deals { Prices }
+import ./leaders { Terms }
 import ./messages { Message, Report }
 import ./plans { Plan, Task, one_owner }
 import ./rosters { WorkerId }
 import ./routes { imports }
+import ./transfers { is_justified }
 
 // Only a bug in the nodes can cause one of these.
 pub table Breach  | message: LogLine {
@@ -51,13 +53,27 @@ pub spec fn Entry.follows(self, course: Course) -> Bool {
 }
 
 pub spec fn Ledger.follows(self, course: Course) -> Bool {
-  course.has_plan(@plan)
-    and (every entry in @entries { entry.follows(course) })
-    and every worker, timed in @reports {
-      course.has_report(timed.report)
-        and timed.report.worker == worker
-        and timed.report.interval == @plan.interval
-    }
+  @has_heard_truly(course)
+    and (every at, entry in @entries { entry.plan.interval == at + 1 and entry.follows(course) })
+    and @entries.size == @plan.interval - Int(@reports.size < @plan.now.roster.workers)
+}
+
+spec fn Ledger.has_heard_truly(self, course: Course) -> Bool {
+  course.has_plan(@plan) and every worker, timed in @reports {
+    course.has_report(timed.report)
+      and timed.report.worker == worker
+      and timed.report.interval == @plan.interval
+  }
+}
+
+pub spec fn are_justified(entries: [Entry], terms: Terms) -> Bool {
+  every at in 1..entries.size { entries[at].is_justified(entries[at - 1], terms) }
+}
+
+spec fn Entry.is_justified(self, last: Entry, terms: Terms) -> Bool {
+  opaque
+
+  is_justified(@plan, last.plan, all_measured(terms.world, last.plan.interval), terms)
 }
 
 pub fn Ledger.new(world: World, prices: Prices, first_plan: Frozen<Plan>) -> Ledger {
@@ -100,10 +116,20 @@ fn Ledger.record(edit self, now: Ticks, report: Frozen<Report>) {
   }
 
   @reports[report.worker] = Timed { report, at: now }
+  proof one_report_each(@reports, @plan.now.roster.workers)
   if @reports.size < @plan.now.roster.workers { return }
   for component in Component.all { @check_owners(component) }
   if @interval() > 1 { @check_moves() }
-  @entries.push(Entry { plan: @plan, shares: trio(component => @share(component, now)) })
+  entry = Entry { plan: @plan, shares: trio(component => @share(component, now)) }
+  prove every course: Course {
+    if (old self).follows(course)
+        and course.has_report(report)
+        and report.interval == @plan.interval {
+      entry.follows(course)
+    }
+  }
+
+  @entries.push(entry)
 }
 
 fn Ledger.reports_of(self, component: Component) -> List<Timed> {
@@ -171,7 +197,7 @@ fn Ledger.price_of_moves(self) -> Int {
 
 fn Ledger.share(self, component: Component, end: Ticks) -> Share {
   claim every course: Course {
-    if @follows(course) and @reports.size >= @plan.now.roster.workers {
+    if @has_heard_truly(course) and @reports.size >= @plan.now.roster.workers {
       result.exported == course.terms.world.all_exported(@plan.interval, component)
     }
   }
@@ -186,7 +212,7 @@ fn Ledger.share(self, component: Component, end: Ticks) -> Share {
   prove exported
     == @reports.entry_list().sum(entry => entry.value.imported_by(downstream(component)))
   prove every course: Course {
-    if @follows(course) and @reports.size >= @plan.now.roster.workers {
+    if @has_heard_truly(course) and @reports.size >= @plan.now.roster.workers {
       exported == course.terms.world.all_exported(@plan.interval, component)
     }
   } by {

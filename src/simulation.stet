@@ -6,7 +6,7 @@ import ./components { Component, Trio }
 import ./courses { Course, is_final }
 import ./crashes { Outages }
 import ./leaders { Terms }
-import ./ledgers { Entry, Ledger, check_water }
+import ./ledgers { Entry, Ledger, are_justified, check_water, entries_pay }
 import ./messages { Action }
 import ./networks { Links, Network, Traffic }
 import ./plans { Plan }
@@ -77,8 +77,13 @@ pub fn run(setup: Setup) -> Run {
 
   // So are the exchanged totals, and the plans are the ones that the terms and the crews decide.
   claim if succeeds {
-    every entry in result.entries { entry.follows(setup.course()) }
+    every at, entry in result.entries {
+      entry.plan.interval == at + 1 and entry.follows(setup.course())
+    }
   }
+
+  // No worker or row moves unless that's predicted to pay, by what the rows had just taken.
+  claim if succeeds { are_justified(result.entries, setup.terms) }
 
   var simulation = Simulation(setup)
   loop {
@@ -86,6 +91,7 @@ pub fn run(setup: Setup) -> Run {
 
     simulation.step()
     fields = simulation.cluster.fields() else continue
+    proof entries_pay(setup.course(), simulation.ledger)
     return Run {
       entries: simulation.ledger.entries,
       water: check_water(setup.terms.world, fields),

@@ -154,3 +154,21 @@ proof fn tasks_or_rows(
 spec fn Timed.imported_by(self, component: Component) -> Int {
   if @report.task.component == component { @report.imported } else { 0 }
 }
+
+proof fn one_report_each(reports: Map<WorkerId, Timed>, workers: Size) {
+  claim if every worker, _ in reports { worker < workers } { reports.size <= workers }
+
+  if every worker, _ in reports { worker < workers } {
+    pigeonhole_in_range(reports.entry_list(), entry => entry.key, 0, workers)
+  }
+}
+
+pub proof fn entries_pay(course: Course, ledger: Ledger) {
+  require ledger.follows(course)
+  claim are_justified(ledger.entries, course.terms)
+
+  entries = ledger.entries
+  prove every at in 1..entries.size { entries[at].is_justified(entries[at - 1], course.terms) } by {
+    plans_pay(course, entries[at - 1].plan, entries[at].plan)
+  }
+}

@@ -2,7 +2,7 @@
 // seats. Only proofs use this module.
 import ./climate { Ticks }
 import ./components { Component, Trio }
-import ./deals { Offer, Prices, offer, quote }
+import ./deals { Offer, Prices, offer }
 import ./grids { Grid }
 import ./leaders { Terms }
 import ./plans { Allocation, Plan }
@@ -55,7 +55,8 @@ proof fn quote_is_price(before: Allocation, now: Allocation, component: Componen
   require before.grids.at(component).rows() == now.grids.at(component).rows()
   claim price(before, now, component, prices)
     == prices.worker * max(now.grids.at(component).seats() - before.grids.at(component).seats(), 0)
-      + prices.row * before.grids.at(component).rows_moved(now.grids.at(component))
+      + prices.row * range_list(0, before.grids.at(component).rows())
+        .count(row => before.grids.at(component).owner(row) != now.grids.at(component).owner(row))
 
   was = before.grids.at(component)
   grid = now.grids.at(component)
@@ -67,7 +68,8 @@ proof fn quote_is_price(before: Allocation, now: Allocation, component: Componen
     same_worker_same_seat(before.roster, now.roster, component, was.owner(row), grid.owner(row))
   }
 
-  prove handed_over(before, now, component) == was.rows_moved(grid)
+  prove handed_over(before, now, component)
+    == range_list(0, was.rows()).count(row => was.owner(row) != grid.owner(row))
 }
 
 // An interval lasts as long as its slowest worker.
@@ -80,7 +82,7 @@ pub spec fn interval_ticks(allocation: Allocation, measured: Trio<List<Ticks>>) 
 }
 
 spec fn slowest_block(grid: Grid, row_ticks: [Ticks]) -> Int {
-  if row_ticks.size == grid.rows() { grid.ticks(row_ticks) } else { 0 }
+  grid.slowest_of(row_ticks, grid.seats())
 }
 
 // Returns what a component's leader offers if its rows took `row_ticks`. To a proof, this is none
@@ -112,8 +114,29 @@ pub spec fn is_negotiated(
   }
 }
 
-// Nothing moves unless the saving by those measurements, over the remaining intervals, exceeds the
-// price of what moves. A deal reports just that saving and that price.
+// Says that nothing moves from `plan` to `next` unless the saving by the measurements, over the
+// remaining intervals, exceeds the price of what moves. A deal reports that saving and that price.
+pub spec fn is_justified(
+  next: Plan,
+  plan: Plan,
+  measured: Trio<List<Ticks>>,
+  terms: Terms,
+) -> Bool {
+  opaque
+
+  gain = interval_ticks(plan.now, measured) - interval_ticks(next.now, measured)
+  next.before == plan.now
+    and (every component: Component {
+      next.pause(component) == price(plan.now, next.now, component, terms.prices)
+    })
+    and match next.deal {
+      none => next.now == plan.now
+      some(deal) => deal.saving == gain * (terms.world.intervals - plan.interval)
+        and deal.cost == next.pause(:ocean) + next.pause(:air) + next.pause(:ice)
+        and deal.saving > deal.cost
+    }
+}
+
 pub proof fn moves_pay(
   next: Plan,
   plan: Plan,
@@ -122,18 +145,7 @@ pub proof fn moves_pay(
   terms: Terms,
 ) {
   require is_negotiated(next, plan, measured, offers, terms)
-  claim every component: Component {
-    next.pause(component) == price(plan.now, next.now, component, terms.prices)
-  }
-
-  claim match next.deal {
-    none => next.now == plan.now
-    some(deal) => deal.saving
-        == (interval_ticks(plan.now, measured) - interval_ticks(next.now, measured))
-          * (terms.world.intervals - plan.interval)
-      and deal.cost == next.pause(:ocean) + next.pause(:air) + next.pause(:ice)
-      and deal.saving > deal.cost
-  }
+  claim is_justified(next, plan, measured, terms)
 
   quote_is_true(next, plan, measured, offers, terms, :ocean)
   quote_is_true(next, plan, measured, offers, terms, :air)
@@ -165,7 +177,7 @@ proof fn quote_is_true(
     prove offers.at(component).includes(deal.quotes.at(component))
     prove deal.quotes.at(component).grid == grid
     prove was.rows() == grid.rows()
-    prove deal.quotes.at(component) == quote(was, grid, row_ticks, terms.prices)
+    prove deal.quotes.at(component).is_true(was, row_ticks, terms.prices)
     quote_is_price(plan.now, next.now, component, terms.prices)
   } else {
     prove handed_over(plan.now, next.now, component) == 0
