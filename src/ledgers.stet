@@ -19,6 +19,7 @@ pub table Breach  | message: LogLine {
   two_tasks       | "a worker served twice in one interval"
   not_one_owner   | "a row didn't have exactly one owner"
   out_of_step     | "an interval began before the last one had ended"
+  cut_short       | "the run ended before its last interval had"
   unpaid_move     | "a worker or a row moved when the predicted saving didn't exceed the cost"
   misquoted       | "a deal's saving or cost didn't match what was measured and what moved"
   water_changed   | "water was made or lost"
@@ -53,7 +54,8 @@ pub spec fn Entry.follows(self, course: Course) -> Bool {
 }
 
 pub spec fn Ledger.follows(self, course: Course) -> Bool {
-  @has_heard_truly(course)
+  @world == course.terms.world
+    and @has_heard_truly(course)
     and (every at, entry in @entries { entry.plan.interval == at + 1 and entry.follows(course) })
     and @entries.size == @plan.interval - Int(@reports.size < @plan.now.roster.workers)
 }
@@ -220,6 +222,11 @@ fn Ledger.share(self, component: Component, end: Ticks) -> Share {
   }
 
   Share { computing, waiting: end - finished, exported }
+}
+
+// Call this when the run is over.
+pub fn Ledger.check_complete(self) {
+  if @entries.size != @world.intervals { fail Breach.cut_short }
 }
 
 // Returns the total of the final fields, which has to be what the world began with.

@@ -139,6 +139,15 @@ test "a report for an interval that hasn't begun is caught" {
   expect ledger.hear_all(2, ledger.plan.now, 10) fails :out_of_step
 }
 
+test "a run that ends early is caught" {
+  var ledger = new_ledger(fair)
+  ledger.hear_all(1, ledger.plan.now, 10)
+  plan = ledger.announce(fair)
+  expect ledger.check_complete() fails :cut_short
+  ledger.hear_all(2, plan.now, 10)
+  expect ledger.check_complete() succeeds
+}
+
 test "one unit of water too many is caught" {
   var fields = trio(component => List.filled_by(2, index => world.first_row(component, index)))
   expect check_water(world, fields) == 900 + 937 + 40 + 45

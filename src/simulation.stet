@@ -76,6 +76,7 @@ pub fn run(setup: Setup) -> Run {
   }
 
   // So are the exchanged totals, and the plans are the ones that the terms and the crews decide.
+  claim if succeeds { result.entries.size == setup.terms.world.intervals }
   claim if succeeds {
     every at, entry in result.entries {
       entry.plan.interval == at + 1 and entry.follows(setup.course())
@@ -91,6 +92,7 @@ pub fn run(setup: Setup) -> Run {
 
     simulation.step()
     fields = simulation.cluster.fields() else continue
+    simulation.ledger.check_complete()
     proof entries_pay(setup.course(), simulation.ledger)
     return Run {
       entries: simulation.ledger.entries,
