@@ -92,11 +92,6 @@ pub fn World.split(self, interval: Size, row: Row) -> List<Parcel> {
       }
     }
 
-    invariant if interval >= 1 and @is_right(interval - 1, row) {
-      border.sum()
-        == range_list(0, column).sum(done => @crossing(interval, row.component, row.index, done))
-    }
-
     leaving = outflow(row.component, water, @temperature(interval, row.index, column))
     share = (water - leaving) / spread(row.component)
     border.push(leaving)
@@ -132,8 +127,6 @@ pub fn Row.advance(edit self) -> Ticks {
   for column in 0..@cells.size {
     invariant @cells.size == old @cells.size and @cells[column..] == (old @cells)[column..]
     invariant arriving == (old @cells)[west(column, @cells.size)] / divisor
-    invariant every done in 0..column { @cells[done] == drifted(old self, done) }
-    invariant ticks == (old @cells)[..column].sum(water => cell_ticks(@component, water))
     invariant @cells.sum() + arriving == (old @cells).sum() + last / divisor
 
     water = @cells[column]

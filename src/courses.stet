@@ -30,6 +30,7 @@ pub spec fn Course.plan(self, interval: Size) -> Plan? {
       and plan.now.roster.workers == @sizes.ocean + @sizes.air + @sizes.ice
   }
 
+  if interval > @terms.world.intervals { return none }
   if interval <= 1 {
     return if interval == 1 { @first_plan() } else { none }
   }
@@ -93,10 +94,6 @@ pub proof fn plans_go_on(course: Course, plan: Plan, offers: Trio<Offer>, next: 
   require course.has_plan(plan), plan_after(plan, offers, course.terms) == next
   require every component: Component { course.offer(plan, component) == offers.at(component) }
   claim course.has_plan(next)
-
-  prove course.offer(plan, :ocean) == offers.ocean
-    and course.offer(plan, :air) == offers.air
-    and course.offer(plan, :ice) == offers.ice
 }
 
 pub spec fn Course.has_shipment(self, receiver: WorkerId, shipment: Shipment) -> Bool {

@@ -39,12 +39,10 @@ pub fn pack(
   }
 
   shares = dispatch(parcels, plan.now)
-  prove if is_sound {
-    every receiver, share in shares { is_shipment(world, plan, sender, receiver, share) }
+  prove every receiver, share in shares {
+    if is_sound { is_shipment(world, plan, sender, receiver, share) }
   } by {
-    prove every receiver, share in shares { is_shipment(world, plan, sender, receiver, share) } by {
-      share_is_shipment(world, plan, sender, receiver, parcels, share)
-    }
+    share_is_shipment(world, plan, sender, receiver, parcels, share)
   }
 
   shares
@@ -118,15 +116,11 @@ pub fn work(
   var rows = assemble(world, task, parcels), row_ticks = List<Ticks>()
   spec mixed = rows
   proof if is_sound { all_is_delivered(world, plan, receiver, inbox, parcels) }
-  prove if is_sound {
-    every row in mixed { world.is_mixed(plan.interval, row) }
+  prove every row in mixed {
+    if is_sound { world.is_mixed(plan.interval, row) }
   } by {
-    prove every row in mixed { world.is_mixed(plan.interval, row) } by {
-      prove every column, water in row.cells {
-        water == world.mixed(plan.interval, row.component, row.index, column)
-      } by {
-        prove water == delivered(parcels, task.component, row.index, :cell(column))
-      }
+    prove every column, water in row.cells {
+      water == delivered(parcels, task.component, row.index, :cell(column))
     }
   }
 
@@ -137,18 +131,13 @@ pub fn work(
     row_ticks.push(rows[at].advance())
   }
 
-  prove if is_sound {
-    every at in 0..rows.size {
-      world.is_right(plan.interval, rows[at])
+  prove every at, row in rows {
+    if is_sound {
+      world.is_right(plan.interval, row)
         and row_ticks[at] == world.ticks(plan.interval, task.component, task.block.first + at)
     }
   } by {
-    prove every at in 0..rows.size {
-      world.is_right(plan.interval, rows[at])
-        and row_ticks[at] == world.ticks(plan.interval, task.component, task.block.first + at)
-    } by {
-      advances_rightly(world, plan.interval, mixed[at], rows[at], row_ticks[at])
-    }
+    advances_rightly(world, plan.interval, mixed[at], row, row_ticks[at])
   }
 
   proof border_by_rows(task, parcels)
@@ -176,7 +165,6 @@ pub fn assemble(world: World, task: Task, parcels: [Parcel]) -> List<Row> {
   })
 
   for done, parcel in parcels {
-    invariant every earlier in parcels[..done] { task.has(earlier.component, earlier.row) }
     invariant every at, row in rows {
       row.component == task.component
         and row.index == task.block.first + at

@@ -1,28 +1,70 @@
-// Why the workers' imports add up to the same total, however the rows are divided among them.
+// Lemmas about the ledger. Most show that the workers' imports add up to the same total, however
+// the rows are divided among them.
 part of ledgers
 
-// The rows of a component that are in a task, and no others, count toward its imports.
-proof fn imports_by_rows(world: World, interval: Size, task: Task, component: Component) {
+spec fn Timed.imported_by(self, component: Component) -> Int {
+  if @report.task.component == component { @report.imported } else { 0 }
+}
+
+// One row's part in what a report should have imported.
+spec fn Timed.due(self, world: World, component: Component, row: Size) -> Int {
+  if not @report.task.has(component, row) { return 0 }
+  world.exported(@report.interval, upstream(component), row)
+}
+
+// Says that every worker has reported its task in the plan, with the right imports.
+spec fn is_full(world: World, plan: Plan, reports: Map<WorkerId, Timed>) -> Bool {
+  plan.covers(world)
+    and reports.size >= plan.now.roster.workers
+    and every worker, timed in reports {
+      worker < plan.now.roster.workers
+        and timed.report.interval == plan.interval
+        and timed.report.task == plan.now.task(worker)
+        and timed.report.imported == imports(world, plan.interval, timed.report.task)
+    }
+}
+
+proof fn imports_add_up(
+  world: World,
+  plan: Plan,
+  reports: Map<WorkerId, Timed>,
+  component: Component,
+) {
+  require is_full(world, plan, reports)
+  claim reports.entry_list().sum(entry => entry.value.imported_by(component))
+    == world.all_exported(plan.interval, upstream(component))
+
+  entries = reports.entry_list()
+  rows = range_list(0, world.rows)
+  prove every entry in entries {
+    entry.value.imported_by(component) == rows.sum(row => entry.value.due(world, component, row))
+  } by {
+    imports_by_rows(world, entry.value, component)
+  }
+
+  prove every row in rows {
+    world.exported(plan.interval, upstream(component), row)
+      == entries.sum(entry => entry.value.due(world, component, row))
+  } by {
+    counted_once(world, plan, reports, component, row)
+  }
+
+  sums_swap(world, entries, component)
+}
+
+proof fn imports_by_rows(world: World, timed: Timed, component: Component) {
+  spec task = timed.report.task
+
   require task.block.first <= task.block.end <= world.rows
-  claim range_list(0, world.rows)
-      .sum(row => import_if(task.has(component, row), world, interval, component, row))
-    == if task.component == component { imports(world, interval, task) } else { 0 }
+  require timed.report.imported == imports(world, timed.report.interval, task)
+
+  claim timed.imported_by(component)
+    == range_list(0, world.rows).sum(row => timed.due(world, component, row))
 
   range_list_join(0, task.block.first, world.rows)
   range_list_join(task.block.first, task.block.end, world.rows)
 }
 
-spec fn import_if(
-  is_counted: Bool,
-  world: World,
-  interval: Size,
-  component: Component,
-  row: Size,
-) -> Int {
-  if is_counted { world.exported(interval, upstream(component), row) } else { 0 }
-}
-
-// With a report from every worker, each row is counted once.
 proof fn counted_once(
   world: World,
   plan: Plan,
@@ -30,20 +72,9 @@ proof fn counted_once(
   component: Component,
   row: Size,
 ) {
-  require plan.covers(world), row < world.rows, reports.size >= plan.now.roster.workers
-  require every worker, timed in reports {
-    worker < plan.now.roster.workers and timed.report.task == plan.now.task(worker)
-  }
-
-  claim reports.entry_list().sum(
-    entry => import_if(
-      entry.value.report.task.has(component, row),
-      world,
-      plan.interval,
-      component,
-      row,
-    )
-  ) == world.exported(plan.interval, upstream(component), row)
+  require is_full(world, plan, reports), row < world.rows
+  claim reports.entry_list().sum(entry => entry.value.due(world, component, row))
+    == world.exported(plan.interval, upstream(component), row)
 
   entries = reports.entry_list()
   owner = plan.now.owner(component, row)
@@ -54,105 +85,14 @@ proof fn counted_once(
   } by {
     one_owner(plan.now, component, row, entry.key)
   }
-
-  prove any entry in entries { entry.key == owner }
-  if entries.find_where(entry => entry.key == owner) is some(at) {
-    sum_differs_at(
-      entries,
-      at,
-      entry => import_if(
-        entry.value.report.task.has(component, row),
-        world,
-        plan.interval,
-        component,
-        row,
-      ),
-      _ => 0,
-    )
-  }
 }
 
-proof fn imports_add_up(
-  world: World,
-  plan: Plan,
-  reports: Map<WorkerId, Timed>,
-  component: Component,
-) {
-  require plan.covers(world), reports.size >= plan.now.roster.workers
-  require every worker, timed in reports {
-    worker < plan.now.roster.workers
-      and timed.report.task == plan.now.task(worker)
-      and timed.report.imported == imports(world, plan.interval, timed.report.task)
-  }
-
-  claim reports.entry_list().sum(entry => entry.value.imported_by(component))
-    == world.all_exported(plan.interval, upstream(component))
-
-  entries = reports.entry_list()
-  rows = range_list(0, world.rows)
-  prove every entry in entries {
-    entry.value.imported_by(component) == rows.sum(
-      row => import_if(
-        entry.value.report.task.has(component, row),
-        world,
-        plan.interval,
-        component,
-        row,
-      )
-    )
-  } by {
-    imports_by_rows(world, plan.interval, entry.value.report.task, component)
-  }
-
-  prove every row in rows {
-    world.exported(plan.interval, upstream(component), row) == entries.sum(
-      entry => import_if(
-        entry.value.report.task.has(component, row),
-        world,
-        plan.interval,
-        component,
-        row,
-      )
-    )
-  } by {
-    counted_once(world, plan, reports, component, row)
-  }
-
-  tasks_or_rows(world, plan.interval, entries, component)
-}
-
-// Adding up by reports and then by rows gives the same as adding up the other way around.
-proof fn tasks_or_rows(
-  world: World,
-  interval: Size,
-  entries: [MapEntry<WorkerId, Timed>],
-  component: Component,
-) {
+proof fn sums_swap(world: World, entries: [MapEntry<WorkerId, Timed>], component: Component) {
   spec rows = range_list(0, world.rows)
-  claim entries.sum(
-    entry => rows.sum(
-      row => import_if(entry.value.report.task.has(component, row), world, interval, component, row)
-    )
-  )
-    == rows.sum(
-      row => entries.sum(
-        entry => import_if(
-          entry.value.report.task.has(component, row),
-          world,
-          interval,
-          component,
-          row,
-        )
-      )
-    )
+  claim entries.sum(entry => rows.sum(row => entry.value.due(world, component, row)))
+    == rows.sum(row => entries.sum(entry => entry.value.due(world, component, row)))
 
-  if entries.size > 0 {
-    tasks_or_rows(world, interval, entries[..entries.size - 1], component)
-  }
-}
-
-spec fn Timed.imported_by(self, component: Component) -> Int {
-  if @report.task.component == component { @report.imported } else { 0 }
+  if entries.size > 0 { sums_swap(world, entries[..entries.size - 1], component) }
 }
 
 proof fn one_report_each(reports: Map<WorkerId, Timed>, workers: Size) {

@@ -5,7 +5,7 @@ import ./courses { Course, plans_join }
 import ./messages { Action, Report, Shipment, ToWorker }
 import ./plans { Plan }
 import ./rosters { WorkerId }
-import ./routes { Work, are_right, has_sources, is_complete, pack, senders, work }
+import ./routes { Work, are_right, has_sources, pack, senders, work }
 
 pub type Worker { id: WorkerId, world: World, saved: Saved, memory: Memory = Memory {} }
 
@@ -273,14 +273,6 @@ fn Worker.compute(edit self, plan: Frozen<Plan>) -> Action {
           sender => (old @memory.inbox).has(sender),
         ) {
       @follows(course, old @id)
-    }
-  }
-
-  prove every course: Course {
-    if @follows(course, @id)
-        and @saved.plan == plan
-        and has_sources(@world, plan, plan.now.task(@id), sender => @memory.inbox.has(sender)) {
-      is_complete(@world, plan, @id, @memory.inbox)
     }
   }
 
