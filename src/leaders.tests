@@ -57,3 +57,15 @@ test "the slowest settles the bids, and a lender that crashed meanwhile learns t
   expect leaders.ocean.receive(verdict) is [:send(:to_worker(0, :order(_)))]
   expect leaders.ocean.receive(verdict) == []
 }
+
+test "a crash loses the other leaders' bids, so the slowest waits to hear them again" {
+  var leaders = new_leaders()
+  _ = leaders.ocean.hear(0, [1])
+  ocean_bid = first_message(leaders.ocean.hear(1, [1]))
+  air_bid = first_message(leaders.air.hear(2, [1, 1]))
+  _ = leaders.ice.hear(3, [10, 10])
+  _ = leaders.ice.receive(ocean_bid)
+  _ = leaders.ice.restart()
+  expect leaders.ice.receive(air_bid) == []
+  expect first_message(leaders.ice.receive(ocean_bid)) is :verdict(_)
+}

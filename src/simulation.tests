@@ -317,3 +317,36 @@ test "a lost message never arrives, and a repeated one arrives twice" {
   expect 17 <= 100 * traffic.lost / traffic.sent <= 23
   expect 21 <= 100 * traffic.repeated / traffic.sent <= 27
 }
+
+test "a message takes anything from one tick to the longest delay" {
+  var delays = Set<Int>()
+  watch(
+    stormy(),
+    (before, _, after) => for item in after.agenda.unordered() {
+      if item.order >= before.scheduled and item.step is :event(:deliver(_)) {
+        delays.add(item.at - after.now)
+      }
+    },
+  )
+
+  expect delays == Set.of([1, 2, 3])
+}
+
+test "random crashes reach the end of a long calculation" {
+  // The ice thickens until its calculation takes far longer than a node waits to retry.
+  var latest = 0, patience = 0
+  watch(Setup { ..stormy(), outages: Outages { rate: 50 } }, (_, _, after) => {
+    patience = after.patience
+    for item in after.agenda.unordered() {
+      if item.step is :crash(_) { latest = max(latest, item.at - after.now) }
+    }
+  })
+
+  expect latest > 6 * patience
+}
+
+test "the seed chooses the network's faults, and also the crashes" {
+  setup =
+    each(Setup { ..stormy(), outages: Outages {} }, Setup { ..stormy(), links: Links { delay: 1 } })
+  expect run(Setup { ..setup, seed: 1 }).elapsed != run(Setup { ..setup, seed: 2 }).elapsed
+}

@@ -67,3 +67,11 @@ test "a worker that has finished and crashed can still repeat its shipments and 
   expect reported(air.restart()) == report
   expect air.receive(:request(1, 2)) == shipped
 }
+
+test "a crash loses a shipment that came early" {
+  var air = Worker(1, world, first_plan())
+  _ = air.receive(vapor(1, 7))
+  expect air.restart() == []
+  expect air.receive(first_order()) is [:send(_)]
+  expect air.retry() == [:send(:to_worker(0, :request(1, 1)))]
+}
