@@ -1,4 +1,5 @@
 import ./climate { World }
+import ./components { Component }
 import ./deals { Prices }
 import ./networks { Links }
 
@@ -23,10 +24,11 @@ test "the scores don't depend on which policy was asked for" {
 
 test "a cell or an exchanged total that differs is caught" {
   var run = simulation.run(setup)
+  component = each(Component.all)
   if each(true, false) {
-    run.fields.air[3].cells[2] += 1
+    run.fields.at(component)[3].cells[2] += 1
   } else {
-    run.entries[4].shares.ice.exported += 1
+    run.entries[4].shares.at(component).exported += 1
   }
 
   expect compare(setup, run) fails :climate_changed

@@ -62,6 +62,15 @@ test "a row with two owners or none is caught" {
   expect ledger.hear(1, 3, :ice, 0, 2) fails :not_one_owner
 }
 
+test "a row with no owner is caught in the air and the ice too" {
+  (air_end, ice_end) = each((1, 2), (2, 1))
+  var ledger = new_ledger()
+  ledger.hear(1, 0, :ocean, 0, 1)
+  ledger.hear(1, 1, :ocean, 1, 2)
+  ledger.hear(1, 2, :air, 0, air_end)
+  expect ledger.hear(1, 3, :ice, 0, ice_end) fails :not_one_owner
+}
+
 test "a leader that doesn't wait for the others is caught" {
   var ledger = new_ledger()
   offers = trio(component => offer(ledger.plan.now.grids.at(component), [1, 1], 4, :fixed, free))
@@ -134,6 +143,20 @@ test "a move that no deal asked for is caught" {
   expect ledger.hear_all(2, lent, 10) fails :unpaid_move
 }
 
+test "a move is checked against the interval just before it, however late in the run" {
+  longer = World { ..world, intervals: 3 }
+  first = Plan.first(longer, Trio { ocean: 2, air: 1, ice: 1 })
+  var ledger = Ledger(longer, fair, Frozen.of(first))
+  for interval in 1..=2 {
+    ledger.hear_all(interval, first.now, if interval == 1 { 10 } else { 9 })
+    offers = trio(component => offer(first.now.grids.at(component), [1, 1], 4, :fixed, fair))
+    ledger.observe(1, :to_worker(0, :order(Frozen.of(ledger.plan.next(offers, 3)))))
+  }
+
+  lent = Plan.first(longer, Trio { ocean: 1, air: 1, ice: 2 }).now
+  expect ledger.hear_all(3, lent, 9) fails :unpaid_move
+}
+
 test "a report for an interval that hasn't begun is caught" {
   var ledger = new_ledger()
   expect ledger.hear_all(2, ledger.plan.now, 10) fails :out_of_step
@@ -148,9 +171,9 @@ test "a run that ends early is caught" {
   expect ledger.check_complete() succeeds
 }
 
-test "one unit of water too many is caught" {
+test "one unit of water too many or too few is caught" {
   var fields = trio(component => List.filled_by(2, index => world.first_row(component, index)))
   expect check_water(world, fields) == 900 + 937 + 40 + 45
-  fields.ice[1].cells[0] += 1
+  if each(true, false) { fields.ice[1].cells[0] += 1 } else { fields.air[0].cells[0] -= 1 }
   expect check_water(world, fields) fails :water_changed
 }

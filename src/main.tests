@@ -100,6 +100,37 @@ test "a change that only moves rows lists just that component's blocks" with sce
   })
 }
 
+test "the default run is the one that README.md shows" with scenarios {
+  with_tool(() => {
+    printed = run_command("--compare").stdout
+    expect printed.contains("Interval 2: w5 from ocean to ice; predicted saving 1872, cost 154\n")
+    expect printed.contains("Interval 7: only rows move; predicted saving 408, cost 4\n")
+    expect printed.contains("""
+      lend            4356       7148        129    25371
+      reshape        56954      56936          0    68842
+      fixed          56954      56936          0    68842
+      """)
+    expect run_command("--crash ice@9") == run_command("--crash ice@9 --downtime 200")
+  })
+}
+
+test "a deal lists every worker that it transfers" with scenarios {
+  with_tool(() => {
+    expect run_command("--intervals 70 --thaw 45").stdout.contains(
+      "Interval 47: w2 from ice to ocean, w8 from ice to air; predicted saving 5712, cost 298\n"
+    )
+  })
+}
+
+test "lost and repeated messages are counted apart" with scenarios {
+  with_tool(() => {
+    lossy = run_command("{small} --loss 30").stdout
+    expect lossy.contains(" 0 repeated") and not lossy.contains(" 0 lost")
+    echoing = run_command("{small} --repeats 30").stdout
+    expect echoing.contains(" 0 lost") and not echoing.contains(" 0 repeated")
+  })
+}
+
 test "a comparison follows the summary" with scenarios {
   with_tool(() => {
     expect run_command("{small} --compare").stdout == small_output.utf8_lossy() + """

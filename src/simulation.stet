@@ -86,6 +86,13 @@ pub fn run(setup: Setup) -> Run {
   // No worker or row moves unless that's predicted to pay, by what the rows had just taken.
   claim if succeeds { are_justified(result.entries, setup.terms) }
 
+  // No run is reported unless its water has been checked.
+  claim if succeeds {
+    any check_water(world, fields) returned water {
+      world == setup.terms.world and fields == result.fields and water == result.water
+    }
+  }
+
   var simulation = Simulation(setup)
   loop {
     invariant simulation.follows(setup.course())
