@@ -209,6 +209,7 @@ fn Worker.prepare(edit self, plan: Frozen<Plan>) -> List<Action> {
     }
   }
 
+  // allow(slow-guard): `compute` goes through the inbox anyway.
   if @is_waiting() { [] } else { [@compute(plan)] }
 }
 
@@ -254,6 +255,8 @@ fn Worker.accept(edit self, shipment: Frozen<Shipment>) -> List<Action> {
   if not @memory.missing.swap_remove(shipment.sender) { return [] }
   @memory.inbox[shipment.sender] = shipment
   plan = @saved.plan else panic("an interval has a plan")
+
+  // allow(slow-guard): `compute` goes through the inbox anyway.
   if @is_waiting() { [] } else { [@compute(plan)] }
 }
 
