@@ -60,25 +60,50 @@ time and memory grow with the square of the number of workers, and 5,000 take ab
 
 ## What's proved, and what isn't
 
-**Proved,** of the functions that the nodes call, whenever they return:
-- In any allocation, each worker has exactly one seat, and each component has a worker.
-- In any allocation, each row of a grid is in the task of exactly one worker.
-- A plan only moves a worker or a row on quotes that were offered, and whose predicted saving over
-  the remaining intervals exceeds their cost. A quote's time is that of its slowest block, by the
-  measurements that it's given, and its pause is the price of the seats gained and the rows that
-  change seat.
-- Splitting a row into parcels keeps each cell's water. Each parcel is put, unchanged, in the
-  shipment for its row's owner. An assembled cell is the sum of what was sent to it. A row's
-  calculation keeps its total.
+**Proved of every run that finishes,** for any policy, crews, crashes and network (the claims on
+`run` in src/simulation.stet):
+- Every final cell, and each interval's exchanged totals, equal a formula that knows nothing of
+  workers or messages (src/undivided.stet). So neither redistribution nor a fault changes them.
+- Each interval's plan depends only on the world, the policy, the prices and the first crews. So
+  faults never change an allocation.
+- In each plan, each worker has exactly one seat, each component has a worker, and each row is in
+  the task of exactly one worker. A worker only reports the task that the plan gives it.
+- No worker or row moves unless the predicted saving over the remaining intervals exceeds the cost.
+  The saving comes from what each row really took in the interval before. The cost is the price of
+  the workers that really change component and the rows that really change worker
+  (src/transfers.stet). A deal records just that saving and that cost.
 
-**Checked in every run,** from the workers' reports (src/ledgers.stet): no worker has two tasks in an
-interval, every row has one owner, no interval starts early, and the final water is what the world
-began with. `--compare` also checks that all three policies give the same fields and exchanged totals.
+The proof goes node by node. src/courses.stet says what each plan and message has to be, and a node
+that has only heard such messages only sends such messages, whatever their order and whenever it
+crashes. The step for one interval, `pack` and `work` in src/routes.stet, is proved for any two
+allocations, and not just those that the leaders would choose.
+
+**Also proved,** of single steps: splitting a row into parcels, routing them, adding them up and
+computing a row each keep the water. A transfer leaves the worker in each seat that's kept.
+
+**Where the proofs stop:**
+- They don't say that a run finishes. One that hung, panicked or stopped at a check below would
+  break no claim. Nor do they say that a worker is ever lent.
+- They begin at a run's `Setup` and end at its `Run`, so they don't cover the options or the printing.
+- The formula shares the first fields, the temperatures, the rates of spread and drift, and the
+  order of the ring with the code. A slip in one of those would be in both.
+
+**Checked in every run,** from the workers' reports (src/ledgers.stet), with exit code 1:
+- The final water is what the world began with. For a whole run, that's checked and not proved.
+- No interval starts early, and none is missing from the report.
+- No worker has two tasks in an interval, and every row has one owner.
+- Whatever moved was predicted to pay, and the deal gave the right saving and cost.
+- With `--compare`, all three policies give the same fields and exchanged totals.
+
+The proofs also rest on checks that the nodes make on every call, and that panic: no node skips an
+interval, and a worker only adds up parcels for its own rows and for the interval that it's in.
 
 **Only tested:**
-- The protocol, and so the rule that redistribution changes no cell or exchanged total in a whole
-  run. Generated runs with crashes and lost, late and repeated messages have to end, match a plain
-  model that has no workers, and make the same plans as a run with no faults.
+- That a run finishes. Generated runs with crashes and lost, late and repeated messages have to end,
+  as do runs under an adversarial network, and with each node crashed at each tick of a small run.
+- The physics that the formula shares with the code, against a plain model that shares nothing.
 - That a deal is found whenever one pays, that it's the best one, and that grids are cut as evenly as
-  they can be. These are compared with exhaustive searches.
-- The accounts of time, and the printed summary.
+  they can be. These are compared with exhaustive searches. What each policy allows is tested too.
+- That the faults really happen: as often as asked and throughout a run, and that a crashed node is
+  silent and loses all that it hadn't saved.
+- That each option reaches the run, the accounts of time, and the printed summary.
