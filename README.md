@@ -79,7 +79,7 @@ crashes. The step for one interval, `pack` and `work` in src/routes.stet, is pro
 allocations, and not just those that the leaders would choose.
 
 **Also proved,** of single steps: splitting a row into parcels, routing them, adding them up and
-computing a row each keep the water. A transfer leaves the worker in each seat that's kept.
+computing a row each keep the water. In a transfer, only the lent workers change seats.
 
 **Where the proofs stop:**
 - They don't say that a run finishes. One that hung, panicked or stopped at a check below would
