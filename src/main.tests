@@ -122,6 +122,17 @@ test "a deal lists every worker that it transfers" with scenarios {
   })
 }
 
+test "a worker that nobody needs stays with its component" with scenarios {
+  // In interval 7 the ice is best cut into three blocks. Its fourth worker is no use to the air.
+  arguments = "--rows 5 --columns 2 --intervals 18 --ocean 2 --air 7 --ice 5"
+  with_tool(() => {
+    expect run_command("{arguments} --worker-cost 5 --row-cost 20").stdout.contains("""
+      Interval 7: only rows move; predicted saving 36, cost 20
+        ice    w9:0 w10:1-3 w11:4 w12:idle
+      """)
+  })
+}
+
 test "lost and repeated messages are counted apart" with scenarios {
   with_tool(() => {
     lossy = run_command("{small} --loss 30").stdout
