@@ -1,5 +1,7 @@
 // The terms on which workers are lent. Each component offers a quote for every size of crew that it
 // would work with, and one quote from each offer makes a deal.
+part bargains
+
 import ./climate { Amount, Ticks }
 import ./components { Component, Trio, trio }
 import ./grids { Grid, balance }
@@ -53,6 +55,7 @@ pub fn offer(
   // Every quote is worked out from the measured ticks and the prices.
   claim result.stay.grid == grid and result.stay.is_true(grid, row_ticks, prices)
   claim every change in result.changes { change.is_true(grid, row_ticks, prices) }
+  claim if grid.seats() <= workers - 2 { result.can_keep_workers() }
 
   sizes: List<Size> = match policy {
     :lend => List.filled_by(workers - 2, at => at + 1)  // The other two keep a worker each.
@@ -113,18 +116,73 @@ pub fn settle(offers: Trio<Offer>, remaining: Size) -> Deal? {
     }
   }
 
+  // No other choice of quotes is better, and no worker is transferred in vain.
+  claim is_best(offers, result, remaining)
+  claim if result is some(deal)
+      and every component: Component { offers.at(component).can_keep_workers() } {
+    needs_every_transfer(offers, deal, remaining)
+  }
+
   sizes = trio(component => offers.at(component).stay.grid.seats())
   workers = sizes.ocean + sizes.air + sizes.ice
   current_ticks = offers.at(slowest(offers)).stay.ticks
+  ocean_quotes = offers.ocean.quotes()
   air_quotes = offers.air.quotes()
   ice_quotes = offers.ice.quotes().group_by(ice => ice.grid.seats())
 
   var best: Deal? = none, best_gain = 0, best_transfers = 0
-  for ocean in offers.ocean.quotes() {
-    for air in air_quotes {
+  for ocean_at, ocean in ocean_quotes {
+    invariant is_tracked(offers, best, best_gain, best_transfers)
+    invariant none_beats(
+      offers,
+      ocean_quotes[..ocean_at],
+      air_quotes,
+      offers.ice.quotes(),
+      remaining,
+      best,
+    )
+
+    for air_at, air in air_quotes {
+      invariant is_tracked(offers, best, best_gain, best_transfers)
+      invariant none_beats(
+        offers,
+        ocean_quotes[..ocean_at],
+        air_quotes,
+        offers.ice.quotes(),
+        remaining,
+        best,
+      )
+      invariant none_beats(
+        offers,
+        [ocean],
+        air_quotes[..air_at],
+        offers.ice.quotes(),
+        remaining,
+        best,
+      )
+
       seats_left = Size.of(workers - ocean.grid.seats() - air.grid.seats()) else continue
       fitting = ice_quotes.get(seats_left) else continue
-      for ice in fitting {
+      for ice_at, ice in fitting {
+        invariant is_tracked(offers, best, best_gain, best_transfers)
+        invariant none_beats(
+          offers,
+          ocean_quotes[..ocean_at],
+          air_quotes,
+          offers.ice.quotes(),
+          remaining,
+          best,
+        )
+        invariant none_beats(
+          offers,
+          [ocean],
+          air_quotes[..air_at],
+          offers.ice.quotes(),
+          remaining,
+          best,
+        )
+        invariant none_beats(offers, [ocean], [air], fitting[..ice_at], remaining, best)
+
         saving = (current_ticks - max(ocean.ticks, max(air.ticks, ice.ticks))) * remaining
         cost = ocean.pause + air.pause + ice.pause
         transfers = max(ocean.grid.seats() - sizes.ocean, 0)
@@ -136,6 +194,11 @@ pub fn settle(offers: Trio<Offer>, remaining: Size) -> Deal? {
         }
       }
     }
+  }
+
+  proof if best is some(deal)
+      and every component: Component { offers.at(component).can_keep_workers() } {
+    best_needs_every_transfer(offers, deal, remaining)
   }
 
   best

@@ -1,5 +1,6 @@
+import random
 import ./climate { Ticks }
-import ./deals { Prices, offer }
+import ./deals { Policy, Prices, offer }
 
 const world = World { rows: 4, columns: 1, intervals: 7 }
 
@@ -25,4 +26,61 @@ test "the interval that has just ended doesn't count toward the saving" {
   first = Plan.first(world, Trio { ocean: 2, air: 1, ice: 1 })
   next = first.next(offers_with_slow_ice(first), 6)
   expect next.deal is none and next.now == first.now
+}
+
+type Few = Int where 1 <= it <= 6
+type Cheap = Int where 0 <= it <= 20
+
+// Negotiates a run in which the ice rows' costs are drawn afresh for each interval.
+fn erratic_plans(
+  rows: Positive,
+  sizes: Trio<Few>,
+  policy: Policy,
+  prices: Prices,
+  seed: u32,
+) -> List<Plan> {
+  erratic = World { rows, columns: 1, intervals: 30 }
+  var plan = Plan.first(erratic, trio(component => CrewSize(sizes.at(component))))
+  var plans = List<Plan>(), rng = random.new(seed)
+  while plan.interval < erratic.intervals {
+    offers = trio(component => {
+      row_ticks =
+        List.filled_by(rows, _ => Ticks(if component is :ice { rng.between(1, 9) } else { 2 }))
+      offer(plan.now.grids.at(component), row_ticks, plan.now.roster.workers, policy, prices)
+    })
+
+    plan = plan.next(offers, erratic.intervals)
+    plans.push(plan)
+  }
+
+  plans
+}
+
+test "every worker that's transferred is given rows" (
+  rows: Few,
+  sizes: Trio<Few>,
+  worker_price: Few,
+  row_price: Cheap,
+  seed: u32,
+) {
+  prices = Prices { worker: worker_price - 1, row: row_price }
+  for plan in erratic_plans(rows + 3, sizes, :lend, prices, seed) {
+    for worker in 0..plan.now.roster.workers {
+      task = plan.now.task(worker)
+      if task.component != plan.before.task(worker).component {
+        expect task.block.first < task.block.end
+      }
+    }
+  }
+}
+
+test "lending is just reshaping if no transfer could pay" (
+  rows: Few,
+  sizes: Trio<Few>,
+  row_price: Cheap,
+  seed: u32,
+) {
+  prices = Prices { worker: 1_000_000, row: row_price }
+  expect erratic_plans(rows + 3, sizes, :lend, prices, seed)
+    == erratic_plans(rows + 3, sizes, :reshape, prices, seed)
 }

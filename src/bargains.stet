@@ -1,0 +1,117 @@
+// What makes a deal the best one, and why the best one transfers no worker in vain.
+part of deals
+
+// Says that a lender never gains by losing a worker, since it could keep the worker idle.
+pub spec fn Offer.can_keep_workers(self) -> Bool {
+  every change in @changes {
+    if change.grid.seats() < @stay.grid.seats() {
+      any kept in @changes { kept.keeps_one_more(change) }
+    }
+  }
+}
+
+spec fn Quote.keeps_one_more(self, other: Quote) -> Bool {
+  @grid.seats() == other.grid.seats() + 1 and @ticks <= other.ticks and @pause <= other.pause
+}
+
+// Returns what three quotes save over the remaining intervals, after their pauses.
+spec fn gain(offers: Trio<Offer>, ocean: Quote, air: Quote, ice: Quote, remaining: Int) -> Int {
+  before = max(offers.ocean.stay.ticks, max(offers.air.stay.ticks, offers.ice.stay.ticks))
+  (before - max(ocean.ticks, max(air.ticks, ice.ticks))) * remaining
+    - (ocean.pause + air.pause + ice.pause)
+}
+
+// Says that no worker rides along in a deal. It would gain less if a borrower took any of its
+// quotes for one worker fewer, and that worker stayed idle with its lender.
+pub spec fn needs_every_transfer(offers: Trio<Offer>, deal: Deal, remaining: Int) -> Bool {
+  (ocean, air, ice) = (deal.quotes.ocean, deal.quotes.air, deal.quotes.ice)
+  net = deal.saving - deal.cost
+  every fewer: Quote {
+    (if offers.ocean.borrows_one_fewer(fewer, ocean) {
+      gain(offers, fewer, air, ice, remaining) < net
+    })
+      and (if offers.air.borrows_one_fewer(fewer, air) {
+        gain(offers, ocean, fewer, ice, remaining) < net
+      })
+      and (if offers.ice.borrows_one_fewer(fewer, ice) {
+        gain(offers, ocean, air, fewer, remaining) < net
+      })
+  }
+}
+
+spec fn Offer.borrows_one_fewer(self, fewer: Quote, taken: Quote) -> Bool {
+  @includes(fewer)
+    and @stay.grid.seats() <= fewer.grid.seats()
+    and fewer.grid.seats() == taken.grid.seats() - 1
+}
+
+spec fn transfers_in(offers: Trio<Offer>, ocean: Quote, air: Quote, ice: Quote) -> Int {
+  max(ocean.grid.seats() - offers.ocean.stay.grid.seats(), 0)
+    + max(air.grid.seats() - offers.air.stay.grid.seats(), 0)
+    + max(ice.grid.seats() - offers.ice.stay.grid.seats(), 0)
+}
+
+spec fn seats_everyone(offers: Trio<Offer>, ocean: Quote, air: Quote, ice: Quote) -> Bool {
+  ocean.grid.seats() + air.grid.seats() + ice.grid.seats()
+    == offers.ocean.stay.grid.seats() + offers.air.stay.grid.seats() + offers.ice.stay.grid.seats()
+}
+
+// Says that three quotes make a deal that gains more than `best`, or as much with fewer transfers.
+spec fn beats(
+  offers: Trio<Offer>,
+  ocean: Quote,
+  air: Quote,
+  ice: Quote,
+  remaining: Int,
+  best: Deal?,
+) -> Bool {
+  if not seats_everyone(offers, ocean, air, ice) { return false }
+  gained = gain(offers, ocean, air, ice, remaining)
+  deal = best else return gained > 0
+  gained > deal.saving - deal.cost
+    or (gained == deal.saving - deal.cost
+      and transfers_in(offers, ocean, air, ice)
+        < transfers_in(offers, deal.quotes.ocean, deal.quotes.air, deal.quotes.ice))
+}
+
+// Says that no quotes that were offered make a better deal, or any that pays if there's none.
+pub spec fn is_best(offers: Trio<Offer>, best: Deal?, remaining: Int) -> Bool {
+  every ocean: Quote, air: Quote, ice: Quote {
+    if offers.ocean.includes(ocean) and offers.air.includes(air) and offers.ice.includes(ice) {
+      not beats(offers, ocean, air, ice, remaining, best)
+    }
+  }
+}
+
+proof fn best_needs_every_transfer(offers: Trio<Offer>, deal: Deal, remaining: Size) {
+  require offers.ocean.can_keep_workers(),
+    offers.air.can_keep_workers(),
+    offers.ice.can_keep_workers()
+  require was_offered(offers, deal.quotes), is_best(offers, deal, remaining)
+  require seats_everyone(offers, deal.quotes.ocean, deal.quotes.air, deal.quotes.ice)
+  claim needs_every_transfer(offers, deal, remaining)
+}
+
+spec fn is_tracked(offers: Trio<Offer>, best: Deal?, gained: Int, transfers: Int) -> Bool {
+  deal = best else return gained == 0 and transfers == 0
+  (ocean, air, ice) = (deal.quotes.ocean, deal.quotes.air, deal.quotes.ice)
+  seats_everyone(offers, ocean, air, ice)
+    and gained > 0
+    and gained == deal.saving - deal.cost
+    and transfers == transfers_in(offers, ocean, air, ice)
+}
+
+spec fn none_beats(
+  offers: Trio<Offer>,
+  oceans: [Quote],
+  airs: [Quote],
+  ices: [Quote],
+  remaining: Int,
+  best: Deal?,
+) -> Bool {
+  every ocean in oceans {
+    every air in airs {
+      every ice in ices { not beats(offers, ocean, air, ice, remaining, best) }
+    }
+  }
+}
