@@ -115,3 +115,33 @@ spec fn none_beats(
     }
   }
 }
+
+spec fn are_quotes_for(
+  seats: Int,
+  quotes: [Quote],
+  current: Grid,
+  row_ticks: [Ticks],
+  prices: Prices,
+) -> Bool {
+  every quoted in quotes {
+    quoted.grid.seats() == seats and quoted.is_true(current, row_ticks, prices)
+  }
+}
+
+// A worker that stays with no rows changes neither the time nor the pause.
+proof fn idling_is_free(
+  other: Quote,
+  kept: Quote,
+  current: Grid,
+  row_ticks: [Ticks],
+  prices: Prices,
+) {
+  require other.is_true(current, row_ticks, prices), other.grid.seats() < current.seats()
+  require kept.grid.cuts == other.grid.cuts + [other.grid.rows()]
+  require kept.ticks == other.ticks, kept.pause == other.pause
+  claim kept.is_true(current, row_ticks, prices)
+
+  prove every row in 0..row_ticks.size { kept.grid.owner(row) == other.grid.owner(row) }
+  prove kept.grid.slowest_of(row_ticks, other.grid.seats()) == other.ticks
+  prove kept.grid.slowest_of(row_ticks, kept.grid.seats()) == other.ticks
+}

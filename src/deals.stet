@@ -1,4 +1,4 @@
-// The terms on which workers are lent. Each component offers a quote for every size of crew that it
+// The terms on which workers are lent. Each component offers quotes for every size of crew that it
 // would work with, and one quote from each offer makes a deal.
 part bargains
 
@@ -57,16 +57,72 @@ pub fn offer(
   claim every change in result.changes { change.is_true(grid, row_ticks, prices) }
   claim if grid.seats() <= workers - 2 { result.can_keep_workers() }
 
-  sizes: List<Size> = match policy {
-    :lend => List.filled_by(workers - 2, at => at + 1)  // The other two keep a worker each.
-    :reshape => [grid.seats()]
-    :fixed => []
+  most_seats = match policy {
+    :lend => workers - 2  // The other two keep a worker each.
+    :reshape => grid.seats()
+    :fixed => 0
   }
 
-  Offer {
-    stay: quote(grid, grid, row_ticks, prices),
-    changes: sizes.map(seats => quote(grid, balance(row_ticks, seats), row_ticks, prices)),
+  var changes = List<Quote>(), latest = List<Quote>()
+  for fewer_seats in 0..most_seats {
+    invariant are_quotes_for(fewer_seats, latest, grid, row_ticks, prices)
+    invariant every change in changes { change.is_true(grid, row_ticks, prices) }
+    invariant every change in changes {
+      if policy is not :lend {
+        change.grid.seats() == grid.seats()
+      } else if change.grid.seats() < min(fewer_seats, grid.seats()) {
+        any kept in changes { kept.keeps_one_more(change) }
+      } else {
+        change.grid.seats() >= grid.seats() or latest.has(change)
+      }
+    }
+
+    latest = quotes_for(fewer_seats + 1, latest, grid, row_ticks, prices)
+    if policy is :lend or fewer_seats + 1 == grid.seats() { changes.extend(latest) }
   }
+
+  Offer { stay: quote(grid, grid, row_ticks, prices), changes }
+}
+
+// Returns the quotes for one size of crew, given those for one worker `fewer`. The first is for the
+// fastest grid. A smaller crew's grid may move fewer rows, so a component also offers to use that
+// and leave its own workers idle. Otherwise it would have to give them away to get the lower price.
+fn quotes_for(
+  seats: Size,
+  fewer: [Quote],
+  current: Grid,
+  row_ticks: [Ticks],
+  prices: Prices,
+) -> List<Quote> {
+  spec is_sound = are_quotes_for(seats - 1, fewer, current, row_ticks, prices)
+  claim if is_sound { are_quotes_for(seats, result, current, row_ticks, prices) }
+  claim if is_sound and seats <= current.seats() {
+    every other in fewer {
+      any kept in result { kept.keeps_one_more(other) }
+    }
+  }
+
+  fastest = quote(current, balance(row_ticks, seats), row_ticks, prices)
+  if seats > current.seats() { return [fastest] }
+
+  var quotes: List<Quote> = [fastest]
+  for at, other in fewer {
+    invariant quotes.size > 0 and quotes[0] == fastest
+    invariant if is_sound { are_quotes_for(seats, quotes, current, row_ticks, prices) }
+    invariant if is_sound {
+      every done in fewer[..at] {
+        any kept in quotes { kept.keeps_one_more(done) }
+      }
+    }
+
+    if other.pause < fastest.pause or other.ticks < fastest.ticks {
+      kept = Quote { ..other, grid: other.grid.with_idle_seat() }
+      proof if is_sound { idling_is_free(other, kept, current, row_ticks, prices) }
+      quotes.push(kept)
+    }
+  }
+
+  quotes
 }
 
 fn Offer.quotes(self) -> List<Quote> { [@stay] + @changes }

@@ -69,6 +69,13 @@ pub fn Grid.rows_moved(self, next: Grid) -> Size {
   moved
 }
 
+// Returns the same blocks, and an empty one after them.
+pub fn Grid.with_idle_seat(self) -> Grid {
+  claim result.cuts == @cuts + [@rows()]
+
+  Grid { cuts: @cuts + [@rows()] }
+}
+
 // Returns a grid whose slowest block is as fast as can be.
 pub fn balance(row_ticks: [Ticks], seats: Size) -> Grid {
   require seats >= 1
