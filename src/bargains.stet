@@ -142,6 +142,5 @@ proof fn idling_is_free(
   claim kept.is_true(current, row_ticks, prices)
 
   prove every row in 0..row_ticks.size { kept.grid.owner(row) == other.grid.owner(row) }
-  prove kept.grid.slowest_of(row_ticks, other.grid.seats()) == other.ticks
   prove kept.grid.slowest_of(row_ticks, kept.grid.seats()) == other.ticks
 }

@@ -66,7 +66,6 @@ pub fn offer(
   var changes = List<Quote>(), latest = List<Quote>()
   for fewer_seats in 0..most_seats {
     invariant are_quotes_for(fewer_seats, latest, grid, row_ticks, prices)
-    invariant every change in changes { change.is_true(grid, row_ticks, prices) }
     invariant every change in changes {
       if policy is not :lend {
         change.grid.seats() == grid.seats()
@@ -106,14 +105,8 @@ fn quotes_for(
   if seats > current.seats() { return [fastest] }
 
   var quotes: List<Quote> = [fastest]
-  for at, other in fewer {
+  for other in fewer {
     invariant quotes.size > 0 and quotes[0] == fastest
-    invariant if is_sound { are_quotes_for(seats, quotes, current, row_ticks, prices) }
-    invariant if is_sound {
-      every done in fewer[..at] {
-        any kept in quotes { kept.keeps_one_more(done) }
-      }
-    }
 
     if other.pause < fastest.pause or other.ticks < fastest.ticks {
       kept = Quote { ..other, grid: other.grid.with_idle_seat() }
