@@ -55,6 +55,17 @@ pub fn offer(
   // Every quote is worked out from the measured ticks and the prices.
   claim result.stay.grid == grid and result.stay.is_true(grid, row_ticks, prices)
   claim every change in result.changes { change.is_true(grid, row_ticks, prices) }
+
+  // The policy decides which sizes of crew are quoted for.
+  claim match policy {
+    :lend => every seats in 1..workers - 1 {
+      result.changes.any(change => change.grid.seats() == seats)
+    }
+    :reshape => result.changes.size > 0
+      and every change in result.changes { change.grid.seats() == grid.seats() }
+    :fixed => result.changes.size == 0
+  }
+
   claim if grid.seats() <= workers - 2 { result.can_keep_workers() }
 
   most_seats = match policy {
@@ -66,6 +77,12 @@ pub fn offer(
   var changes = List<Quote>(), latest = List<Quote>()
   for fewer_seats in 0..most_seats {
     invariant are_quotes_for(fewer_seats, latest, grid, row_ticks, prices)
+    invariant if policy is :lend {
+      every seats in 1..fewer_seats + 1 { changes.any(change => change.grid.seats() == seats) }
+    } else {
+      (changes.size > 0) == (fewer_seats >= grid.seats())
+    }
+
     invariant every change in changes {
       if policy is not :lend {
         change.grid.seats() == grid.seats()
@@ -94,6 +111,7 @@ fn quotes_for(
   prices: Prices,
 ) -> List<Quote> {
   spec is_sound = are_quotes_for(seats - 1, fewer, current, row_ticks, prices)
+  claim result.size > 0
   claim if is_sound { are_quotes_for(seats, result, current, row_ticks, prices) }
   claim if is_sound and seats <= current.seats() {
     every other in fewer {
