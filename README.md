@@ -36,7 +36,7 @@ finishes an interval until every component's has. The rest of the run, it's *del
 and crashes.
 
 The exit code is 0 for a finished run, 1 if the run broke one of the rules below, 2 for a bad option
-and 3 if the output couldn't be written.
+and 3 if the output couldn't be written. A closed pipe, as with `| head`, ends it quietly with 141.
 
 ## How it works
 
@@ -48,15 +48,16 @@ separate nodes, which share nothing but messages. In each interval:
    and south, and that crosses the border, from ocean to air to ice and back to the ocean. They send
    each parcel to its row's new owner (src/routes.stet).
 3. Workers add up their parcels, compute, save, and report what each row took.
-4. Each leader bids to the other two, with a quote for every size of crew: its best grid, the time
-   for an interval, and the pause to change over (src/deals.stet).
+4. Each leader bids to the other two, with a quote for every size of crew: its fastest grid, the
+   time for an interval, and the pause to change over (src/deals.stet). Where a smaller crew's grid
+   would move fewer rows, it also quotes that one, with its spare workers idle.
 5. The leader of the slowest component picks the quotes that save the most after their cost, if any
    pay, and announces the next plan (src/plans.stet).
 
 A node saves what others may rely on before it tells them, and keeps asking for what it lacks.
 
 A run of 720 by 1,440 cells, 120 workers and 100 intervals takes about 10 seconds. The negotiation's
-time and memory grow with the square of the number of workers, and 5,000 take about 750 MB.
+time and memory grow with the square of the number of workers, and 5,000 take about 600 MB.
 
 ## What's proved, and what isn't
 
@@ -78,12 +79,20 @@ that has only heard such messages only sends such messages, whatever their order
 crashes. The step for one interval, `pack` and `work` in src/routes.stet, is proved for any two
 allocations, and not just those that the leaders would choose.
 
-**Also proved,** of single steps: splitting a row into parcels, routing them, adding them up and
-computing a row each keep the water. In a transfer, only the lent workers change seats.
+**Also proved,** of single steps:
+- Splitting a row into parcels, routing them, adding them up and computing a row each keep the water.
+- In a transfer, only the lent workers change seats.
+- A component quotes for every size of crew under `lend`, for just its own under `reshape`, and for
+  no change under `fixed`.
+- If any choice of the quotes pays, a deal is made. No other choice gains more, or gains as much
+  with fewer transfers (src/bargains.stet).
+- No worker rides along: a deal would gain less if a borrower took any of its quotes for one worker
+  fewer, and the lender kept that worker.
 
 **Where the proofs stop:**
 - They don't say that a run finishes. One that hung, panicked or stopped at a check below would
   break no claim. Nor do they say that a worker is ever lent.
+- A deal is only the best of what was quoted. Another grid may be better, as NOTES.md explains.
 - They begin at a run's `Setup` and end at its `Run`, so they don't cover the options or the printing.
 - The formula shares the first fields, the temperatures, the rates of spread and drift, and the
   order of the ring with the code. A slip in one of those would be in both.
@@ -102,8 +111,8 @@ interval, and a worker only adds up parcels for its own rows and for the interva
 - That a run finishes. Generated runs with crashes and lost, late and repeated messages have to end,
   as do runs under an adversarial network, and with each node crashed at each tick of a small run.
 - The physics that the formula shares with the code, against a plain model that shares nothing.
-- That a deal is found whenever one pays, that it's the best one, and that grids are cut as evenly as
-  they can be. These are compared with exhaustive searches. What each policy allows is tested too.
+- That the fastest grid for each size of crew is found, against an exhaustive search, and that every
+  transferred worker is given rows. What each policy does in a whole run is tested too.
 - That the faults really happen: as often as asked and throughout a run, and that a crashed node is
   silent and loses all that it hadn't saved.
 - That each option reaches the run, the accounts of time, and the printed summary.
