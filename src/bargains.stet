@@ -92,6 +92,7 @@ proof fn best_needs_every_transfer(offers: Trio<Offer>, deal: Deal, remaining: S
   claim needs_every_transfer(offers, deal, remaining)
 }
 
+// Says that these are the gain and the transfers of the best deal so far.
 spec fn is_tracked(offers: Trio<Offer>, best: Deal?, gained: Int, transfers: Int) -> Bool {
   deal = best else return gained == 0 and transfers == 0
   (ocean, air, ice) = (deal.quotes.ocean, deal.quotes.air, deal.quotes.ice)
@@ -116,6 +117,7 @@ spec fn none_beats(
   }
 }
 
+// Says that these are all true quotes for a crew of this size.
 spec fn are_quotes_for(
   seats: Int,
   quotes: [Quote],
@@ -142,5 +144,4 @@ proof fn idling_is_free(
   claim kept.is_true(current, row_ticks, prices)
 
   prove every row in 0..row_ticks.size { kept.grid.owner(row) == other.grid.owner(row) }
-  prove kept.grid.slowest_of(row_ticks, kept.grid.seats()) == other.ticks
 }
