@@ -35,13 +35,18 @@ pub data Share {
 
 pub data Entry { plan: Frozen<Plan>, shares: Trio<Share> }
 
+// What each row took in an interval.
+pub type Timings = Trio<List<Ticks>>
+
 pub type Ledger {
   world: World,
   prices: Prices,
+  keeps_timings: Bool,
   plan: Frozen<Plan>,
-  reports: Map<WorkerId, Timed> = Map(),   // for the plan's interval
-  earlier: Map<WorkerId, Timed> = Map(),   // for the one before it
-  pub readonly entries: List<Entry> = [],  // for the intervals that have ended
+  reports: Map<WorkerId, Timed> = Map(),     // for the plan's interval
+  earlier: Map<WorkerId, Timed> = Map(),     // for the one before it
+  pub readonly entries: List<Entry> = [],    // for the intervals that have ended
+  pub readonly timings: List<Timings> = [],  // for the same, if they're kept
 }
 
 type Timed { report: Frozen<Report>, at: Ticks }
@@ -78,8 +83,13 @@ spec fn Entry.is_justified(self, last: Entry, terms: Terms) -> Bool {
   is_justified(@plan, last.plan, all_measured(terms.world, last.plan.interval), terms)
 }
 
-pub fn Ledger.new(world: World, prices: Prices, first_plan: Frozen<Plan>) -> Ledger {
-  Ledger { world, prices, plan: first_plan }
+pub fn Ledger.new(
+  world: World,
+  prices: Prices,
+  first_plan: Frozen<Plan>,
+  keeps_timings: Bool = false,
+) -> Ledger {
+  Ledger { world, prices, keeps_timings, plan: first_plan }
 }
 
 // Returns the latest interval that has begun.
@@ -131,7 +141,16 @@ fn Ledger.record(edit self, now: Ticks, report: Frozen<Report>) {
     }
   }
 
+  if @keeps_timings { @timings.push(trio(component => @row_ticks(component))) }
   @entries.push(entry)
+}
+
+// Returns what each of a component's rows took, as its owner reported it.
+fn Ledger.row_ticks(self, component: Component) -> List<Ticks> {
+  List.filled_by(@world.rows, row => {
+    timed = @reports.get(@plan.now.owner(component, row)) else panic("every worker has reported")
+    timed.report.row_ticks[row - timed.report.task.block.first]
+  })
 }
 
 fn Ledger.reports_of(self, component: Component) -> List<Timed> {

@@ -1,4 +1,4 @@
-// Reads the command line, runs the simulation and prints its summary.
+// Reads the command line, runs the simulation and prints a report.
 import cli
 import io
 import ./climate { Amount, Positive, World }
@@ -8,8 +8,11 @@ import ./crashes { Crash, Outages }
 import ./deals { Policy, Prices }
 import ./leaders { Terms }
 import ./networks { Links, LossPercent, Percent }
+import ./reports
 import ./simulation { Setup }
 import ./summary
+
+type Report = summary | timings
 
 // Simulates ocean, air and ice models that lend each other workers. Times are in simulated ticks.
 data Options {
@@ -31,11 +34,15 @@ data Options {
   downtime: Amount = 200,     // ticks until a crashed node restarts
   seed: Int = 1,              // chooses the delays and faults
   compare: Bool,              // also run the other policies, and compare their waiting
+  report: Report = :summary,  // what to print
 }
   where crash.all(each => each.node is not :worker(id) or id < ocean + air + ice),
-    "--crash names a worker that doesn't exist"
+    "--crash names a worker that doesn't exist",
+    not compare or report is :summary, "--compare only goes with --report summary"
 
-Options is cli.Cli { policy as "--policy", crash as "--crash NODE@TICK" }
+Options is cli.Cli {
+  policy as "--policy", crash as "--crash NODE@TICK", report as "--report"
+}
 
 fn Options.setup(self) -> Setup {
   Setup {
@@ -48,13 +55,18 @@ fn Options.setup(self) -> Setup {
     links: Links { delay: @delay, loss: @loss, repeats: @repeats },
     outages: Outages { scripted: @crash, rate: @crash_rate, downtime: @downtime },
     seed: @seed,
+    keeps_timings: @report is not :summary,
   }
 }
 
 fn simulate_and_describe(options: Options) -> Text {
   setup = options.setup()
   run = simulation.run(setup)
-  var text = summary.describe(run)
+  var text = match options.report {
+    :summary => summary.describe(run)
+    :timings => reports.timings(run.timings)
+  }
+
   if options.compare {
     text += "\n" + summary.describe_scores(comparison.compare(setup, run))
   }

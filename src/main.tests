@@ -173,3 +173,39 @@ test "a run that couldn't end is refused" with scenarios {
     expect run_command("--rows 0") == refusal("--rows must be 1 to 1000000")
   })
 }
+
+const faults = "--loss 30 --repeats 20 --crash-rate 20 --crash ice@60 --seed 7"
+
+test "the timings are what each row took, whatever the faults" with scenarios {
+  arguments =
+    "--rows 4 --columns 3 --intervals 4 --ocean 3 --air 2 --ice 1 --worker-cost 5 --row-cost 1"
+  rough = each("", faults)
+  with_tool(() => {
+    expect run_command("{arguments} --report timings {rough}") == CommandResult {
+      stdout: """
+        1,ocean,12,12,12,12
+        1,air,9,9,9,9
+        1,ice,6,6,6,6
+        2,ocean,12,12,12,12
+        2,air,9,9,9,9
+        2,ice,7,6,6,7
+        3,ocean,12,12,12,12
+        3,air,9,9,9,9
+        3,ice,9,6,6,10
+        4,ocean,12,12,12,12
+        4,air,9,9,9,9
+        4,ice,12,6,6,12
+
+        """,
+    }
+  })
+}
+
+test "the summary is the default report, and the only one that a comparison can follow"
+    with scenarios {
+  with_tool(() => {
+    expect run_command("{small} --report summary --compare") == run_command("{small} --compare")
+    expect run_command("--report timings --compare")
+      == refusal("--compare only goes with --report summary")
+  })
+}

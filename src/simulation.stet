@@ -6,7 +6,7 @@ import ./components { Component, Trio }
 import ./courses { Course, is_final }
 import ./crashes { Outages }
 import ./leaders { Terms }
-import ./ledgers { Entry, Ledger, are_justified, check_water, entries_pay }
+import ./ledgers { Entry, Ledger, Timings, are_justified, check_water, entries_pay }
 import ./messages { Action }
 import ./networks { Links, Network, Traffic }
 import ./plans { Plan }
@@ -18,6 +18,7 @@ pub data Setup {
   links: Links,
   outages: Outages = Outages {},
   seed: Int,
+  keeps_timings: Bool = false,  // They can take far more memory than the rest of a run.
 }
 
 // The network, the crashes and the seed have no part in this.
@@ -25,6 +26,7 @@ pub spec fn Setup.course(self) -> Course { Course { terms: @terms, sizes: @sizes
 
 pub data Run {
   entries: List<Entry>,
+  timings: List<Timings>,  // for each interval, if the setup keeps them
   fields: Trio<List<Row>>,
   water: Int,
   elapsed: Ticks,
@@ -103,6 +105,7 @@ pub fn run(setup: Setup) -> Run {
     proof entries_pay(setup.course(), simulation.ledger)
     return Run {
       entries: simulation.ledger.entries,
+      timings: simulation.ledger.timings,
       water: check_water(setup.terms.world, fields),
       fields,
       elapsed: simulation.now,
@@ -120,7 +123,7 @@ fn Simulation.new(setup: Setup) -> Simulation {
   var simulation = Simulation {
     cluster: Cluster(setup.terms, plan),
     network: Network(setup.links, setup.seed),
-    ledger: Ledger(world, setup.terms.prices, plan),
+    ledger: Ledger(world, setup.terms.prices, plan, setup.keeps_timings),
     outages: setup.outages,
     crash_rng: random.stream(setup.seed, 1),
     // This allows for a round trip. It grows with the grids, so that a long calculation doesn't

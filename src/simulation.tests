@@ -21,6 +21,12 @@ fn Run.outcome(self) -> model.Outcome {
   }
 }
 
+fn Run.costs(self) -> model.Costs {
+  @timings.map(
+    taken => Component.all.map(component => taken.at(component).map(ticks => Int(ticks)))
+  )
+}
+
 fn Run.plans(self) -> List<Frozen<Plan>> { @entries.map(entry => entry.plan) }
 
 fn Run.all_waiting(self) -> Int { Component.all.sum(component => @waiting(component)) }
@@ -97,8 +103,16 @@ test "any policy under any faults gives the model's fields and exchanged totals,
   crews = trio(component => CrewSize(sizes.at(component)))
   setup = calm(world, crews, policy, Prices { worker: price - 1, row: price / 4 })
   outages = Outages { rate: crash_rate, downtime }
-  rough = run(Setup { ..setup, links: Links { delay, loss, repeats }, outages, seed })
+  rough = run(Setup {
+    ..setup,
+    links: Links { delay, loss, repeats },
+    outages,
+    seed,
+    keeps_timings: true,
+  })
+
   expect rough.outcome() == model.run(rows, columns, intervals, world.thaw)
+  expect rough.costs() == model.costs(rows, columns, intervals, world.thaw)
   expect rough.plans() == run(setup).plans()
   rough.audit(setup.terms)
 }
@@ -110,6 +124,8 @@ test "every saving is predicted from what the rows really took in the interval b
   expect ran.plans().any(plan => plan.deal is not none)
   ran.audit(setup.terms)
 }
+
+test "a run only keeps its timings if it's asked to" { expect run(stormy()).timings.is_empty() }
 
 test "the smallest run takes the time that it should" {
   world = World { rows: 1, columns: 1, intervals: 1 }
