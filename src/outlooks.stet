@@ -1,0 +1,79 @@
+// What a change of crew sizes would save, if rows cost what a forecast says.
+import ./climate { Ticks, World }
+import ./components { Component, Trio, trio }
+import ./grids { balance }
+
+// By the interval that it starts in, each line has a component's ticks for each row, or one number
+// for every row.
+pub type Lines = Map<(Size, Component), List<Ticks>>
+
+// How long a component's interval takes on its fastest grid, with one worker, two workers and so
+// on.
+pub type Pace = List<Ticks>
+
+// The paces are worked out once, since every negotiation looks at all the intervals to come.
+pub type Forecast { intervals: List<Expected> }
+
+// A pace is none where no line holds. All three have been the same since the interval `since`.
+type Expected { paces: Trio<Frozen<Pace>?>, since: Size }
+
+// `workers` counts those of all components.
+pub fn Forecast.new(lines: Lines, world: World, workers: Size) -> Forecast {
+  var intervals = List<Expected>(), latest = Expected { paces: trio(_ => none), since: 1 }
+  for interval in 1..world.intervals + 1 {
+    paces = trio(component => {
+      ticks = lines.get((interval, component)) else return latest.paces.at(component)
+      Frozen.of(pace(ticks, world.rows, workers))
+    })
+
+    if paces != latest.paces { latest = Expected { paces, since: interval } }
+    intervals.push(latest)
+  }
+
+  Forecast { intervals }
+}
+
+fn pace(line: [Ticks], rows: Size, workers: Size) -> Pace {
+  row_ticks = if line is [ticks] { List.filled(rows, ticks) } else { copy line }
+
+  // The other two components keep a worker each.
+  List.filled_by(workers - 2, fewer => balance(row_ticks, fewer + 1).ticks(row_ticks))
+}
+
+// The rest of a run, as it looks just before the interval `first`.
+pub data Prospect {
+  forecast: Frozen<Forecast>,
+  first: Size,
+  sizes: Trio<Size>,     // the present crews'
+  measured: Trio<Pace>,  // stands in where no line holds
+}
+
+// Returns the highest that the running total of ticks saved would reach with crews of these sizes.
+// A forecast's largest numbers can add up to more than an Int holds.
+pub fn Prospect.outlook(self, sizes: Trio<Size>) -> i128 {
+  // This works back from the run's end, a stretch of equal intervals at a time. At each step,
+  // `highest` is the outlook from the interval after `last`.
+  var highest: i128 = 0, last = @forecast.intervals.size
+  while last >= @first {
+    expected = @forecast.intervals[last - 1]
+    from = max(expected.since, @first)
+    saved = @length(expected, @sizes) - @length(expected, sizes)
+    highest = max(highest + i128(saved) * (last + 1 - from), 0)
+    last = from - 1
+  }
+
+  highest
+}
+
+fn Prospect.length(self, expected: Expected, sizes: Trio<Size>) -> Ticks {
+  ticks = trio(component => {
+    fewer = sizes.at(component) - 1
+    if expected.paces.at(component) is some(pace) {
+      pace[fewer]
+    } else {
+      @measured.at(component)[fewer]
+    }
+  })
+
+  max(ticks.ocean, max(ticks.air, ticks.ice))
+}

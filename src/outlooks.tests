@@ -1,0 +1,81 @@
+import ./foresight
+
+// The ocean lends the ice a worker. Each component has two rows, which were measured at 2 ticks.
+fn outlook_of_loan(lines: Lines, first: Size) -> i128 {
+  forecast = Frozen.of(Forecast(lines, World { rows: 2, columns: 1, intervals: 10 }, 4))
+  sizes: Trio<Size> = Trio { ocean: 2, air: 1, ice: 1 }
+  Prospect { forecast, first, sizes, measured: trio(_ => [4, 2]) }.outlook(Trio {
+    ocean: 1,
+    air: 1,
+    ice: 2,
+  })
+}
+
+test "a line holds until its component's next, and the measurements hold before it" {
+  expect outlook_of_loan(Map(), 2) == 0
+
+  // The ice would take 10 ticks and not 20, and then 4 and not 6.
+  lines: Lines = Map.of_pairs([((8, :ice), [3]), ((5, :ice), [10]), ((11, :ice), [99])])
+  expect outlook_of_loan(lines, 2) == 3 * 10 + 3 * 2
+  expect outlook_of_loan(lines, 7) == 10 + 3 * 2
+}
+
+test "the outlook is the highest that the running total reaches, and at least 0" {
+  // The loan saves 10 an interval until the 4th, then loses 30, and from the 7th it saves 20.
+  lines: Lines =
+    Map.of_pairs([((1, :ice), [10]), ((4, :ocean), [30]), ((7, :ocean), [0]), ((7, :ice), [20])])
+
+  expect outlook_of_loan(lines, 2) == 20
+  expect outlook_of_loan(lines, 4) == 0
+  expect outlook_of_loan(lines, 5) == 80 - 60
+}
+
+test "the largest forecast doesn't overflow" {
+  most = 1_000_000
+  lines: Lines = Map.of_pairs([((1, :ice), [1_000_000_000])])
+  forecast = Frozen.of(Forecast(lines, World { rows: most, columns: 1, intervals: most }, 4))
+  sizes: Trio<Size> = Trio { ocean: 2, air: 1, ice: 1 }
+  prospect = Prospect { forecast, first: 1, sizes, measured: trio(_ => [4, 2]) }
+  expect prospect.outlook(Trio { ocean: 1, air: 1, ice: 2 }) == i128(500_000_000) * most * most
+}
+
+type Few = Int where 1 <= it <= 5
+type Several = Int where 1 <= it <= 9
+data Drawn { interval: Several, component: Component, ticks: [u8; 4], is_even: Bool }
+
+test "an outlook is the plain model's" (
+  drawn: List<Drawn>,
+  costs: Trio<[u8; 4]>,
+  first: Few,
+  present: Trio<Few>,
+  proposed: Trio<Few>,
+) {
+  var lines: Lines = Map()
+  for line in drawn {
+    ticks = line.ticks[..if line.is_even { 1 } else { 4 }]
+    lines[(line.interval, line.component)] = ticks.map(each => Ticks(each))
+  }
+
+  measured = trio(component => costs.at(component).map(each => Int(each)))
+  prospect = Prospect {
+    forecast: Frozen.of(Forecast(lines, World { rows: 4, columns: 1, intervals: 8 }, 7)),
+    first,
+    sizes: trio(component => Size(present.at(component))),
+    measured: trio(component => {
+      List.filled_by(5, fewer => Ticks(foresight.fastest(measured.at(component), fewer + 1)))
+    }),
+  }
+
+  expect prospect.outlook(trio(component => Size(proposed.at(component)))) == foresight.outlook(
+    lines.map((key, ticks) => foresight.Line {
+      interval: key.0,
+      part: Int(key.1),
+      ticks: ticks.map(each => Int(each)),
+    }),
+    Component.all.map(component => measured.at(component)),
+    first,
+    8,
+    Component.all.map(component => Int(present.at(component))),
+    Component.all.map(component => Int(proposed.at(component))),
+  )
+}
