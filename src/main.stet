@@ -12,7 +12,7 @@ import ./reports
 import ./simulation { Setup }
 import ./summary
 
-type Report = summary | timings
+type Report = summary | timings | transfers
 
 // Simulates ocean, air and ice models that lend each other workers. Times are in simulated ticks.
 data Options {
@@ -65,6 +65,7 @@ fn simulate_and_describe(options: Options) -> Text {
   var text = match options.report {
     :summary => summary.describe(run)
     :timings => reports.timings(run.timings)
+    :transfers => reports.transfers(run, setup.terms.world)
   }
 
   if options.compare {

@@ -203,9 +203,34 @@ test "the timings are what each row took, whatever the faults" with scenarios {
 
 test "the summary is the default report, and the only one that a comparison can follow"
     with scenarios {
+  report = each("timings", "transfers")
   with_tool(() => {
     expect run_command("{small} --report summary --compare") == run_command("{small} --compare")
-    expect run_command("--report timings --compare")
+    expect run_command("--report {report} --compare")
       == refusal("--compare only goes with --report summary")
+  })
+}
+
+const thawing = "--rows 6 --columns 2 --intervals 19 --thaw 11 --ocean 4 --air 2 --ice 1"
+  + " --worker-cost 40 --row-cost 1"
+
+// What `--report transfers` gives, if these are its lines.
+fn transfers(lines: [Str]) -> CommandResult {
+  header = "interval,ocean,air,ice,cost,predicted,hindsight\n"
+  CommandResult { stdout: header + lines.map(line => "{line}\n").join("") }
+}
+
+test "hindsight shows a transfer that was a mistake, whatever the faults" with scenarios {
+  rough = each("", faults)
+  with_tool(() => {
+    expect run_command("{thawing} --report transfers {rough}")
+      == transfers(["2,3,2,2,43,108,229", "11,2,2,3,46,54,0", "12,3,2,2,46,48,48"])
+  })
+}
+
+test "deals that only move rows aren't transfers" with scenarios {
+  with_tool(() => {
+    expect run_command("--rows 9 --intervals 14 --policy reshape --report transfers")
+      == transfers([])
   })
 }

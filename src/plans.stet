@@ -10,6 +10,8 @@ pub type Allocation { pub readonly roster: Roster, pub readonly grids: Trio<Grid
     @grids.at(component).seats() == @roster.crews.at(component).size
   }
 
+pub fn Allocation.sizes(self) -> Trio<Size> { trio(component => @grids.at(component).seats()) }
+
 // The rows that one worker owns.
 pub data Task { component: Component, block: Block }
 
@@ -90,6 +92,8 @@ fn Allocation.after(self, deal: Deal) -> Allocation {
   sizes = trio(component => CrewSize(grids.at(component).seats()))
   Allocation { roster: @roster.resized(sizes), grids }
 }
+
+pub fn Plan.transfers_workers(self) -> Bool { @now.sizes() != @before.sizes() }
 
 // Returns how long a component's workers pause before they compute the interval.
 pub fn Plan.pause(self, component: Component) -> Int {

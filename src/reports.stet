@@ -1,7 +1,11 @@
 // Writes the reports that other programs and later runs can read. They only use a run's plans and
 // timings, which faults don't change.
-import ./components { Component }
+import ./climate { World }
+import ./components { Component, trio }
 import ./ledgers { Timings }
+import ./outlooks { Forecast, Lines, Prospect }
+import ./plans { Plan }
+import ./simulation { Run }
 
 // Returns a forecast file that says what each row took.
 pub fn timings(taken: [Timings]) -> Text {
@@ -15,4 +19,41 @@ pub fn timings(taken: [Timings]) -> Text {
   }
 
   text
+}
+
+// Lists the deals that transferred workers. The run has to have kept its timings.
+pub fn transfers(run: Run, world: World) -> Text {
+  var text = "interval,ocean,air,ice,cost,predicted,hindsight\n"
+  plans = run.entries.map(entry => entry.plan).filter(plan => plan.transfers_workers())
+  earliest = plans.first() else return text
+  taken = Frozen.of(Forecast(as_lines(run.timings), world, earliest.now.roster.workers))
+  for plan in plans {
+    deal = plan.deal else panic("only a deal moves a worker")
+    sizes = plan.now.sizes()
+    text.add("{plan.interval},{sizes.ocean},{sizes.air},{sizes.ice}")
+    text.add(",{deal.cost},{deal.saving},{hindsight(plan, taken)}\n")
+  }
+
+  text
+}
+
+fn as_lines(taken: [Timings]) -> Lines {
+  var lines: Lines = Map()
+  for at, row_ticks in taken {
+    for component in Component.all { lines[(at + 1, component)] = row_ticks.at(component) }
+  }
+
+  lines
+}
+
+// A line of `taken` holds in every interval, so no measurement has to stand in for one.
+fn hindsight(plan: Plan, taken: Frozen<Forecast>) -> i128 {
+  prospect = Prospect {
+    forecast: taken,
+    first: plan.interval,
+    sizes: plan.before.sizes(),
+    measured: trio(_ => []),
+  }
+
+  prospect.outlook(plan.now.sizes())
 }
