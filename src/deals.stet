@@ -5,6 +5,7 @@ part bargains
 import ./climate { Amount, Ticks }
 import ./components { Component, Trio, trio }
 import ./grids { Grid, balance }
+import ./outlooks { Pace, Prospect }
 
 pub type Policy =
   | lend     // lend workers and reshape grids
@@ -17,8 +18,8 @@ pub data Prices { worker: Amount, row: Amount }
 // On this grid, an interval is predicted to take `ticks`, after one `pause` to change over.
 pub data Quote { grid: Grid, ticks: Ticks, pause: Ticks }
 
-// `stay` is the quote for changing nothing.
-pub data Offer { stay: Quote, changes: List<Quote> }
+// `stay` is the quote for changing nothing, and `pace` is by the same measurements as the quotes.
+pub data Offer { stay: Quote, changes: List<Quote>, pace: Pace }
 
 // The saving is for the whole of the remaining run.
 pub data Deal { quotes: Trio<Quote>, saving: Int, cost: Int }
@@ -74,7 +75,7 @@ pub fn offer(
     :fixed => 0
   }
 
-  var changes = List<Quote>(), latest = List<Quote>()
+  var changes = List<Quote>(), latest = List<Quote>(), pace: Pace = []
   for fewer_seats in 0..most_seats {
     invariant are_quotes_for(fewer_seats, latest, grid, row_ticks, prices)
     invariant if policy is :lend {
@@ -94,10 +95,11 @@ pub fn offer(
     }
 
     latest = quotes_for(fewer_seats + 1, latest, grid, row_ticks, prices)
+    pace.push(latest[0].ticks)
     if policy is :lend or fewer_seats + 1 == grid.seats() { changes.extend(latest) }
   }
 
-  Offer { stay: quote(grid, grid, row_ticks, prices), changes }
+  Offer { stay: quote(grid, grid, row_ticks, prices), changes, pace }
 }
 
 // Returns the quotes for one size of crew, given those for one worker `fewer`. The first is for the
@@ -138,6 +140,23 @@ fn quotes_for(
 
 fn Offer.quotes(self) -> List<Quote> { [@stay] + @changes }
 
+// An outlook only knows of crew sizes, so it could favor a worker that would have no rows for now.
+fn Offer.eligible_quotes(self, prospect: Prospect?) -> List<Quote> {
+  var quotes = @quotes()
+  if prospect is not none { quotes.retain(quoted => @employs_newcomers(quoted)) }
+  quotes
+}
+
+// Whether each worker that would join the component is given rows.
+fn Offer.employs_newcomers(self, quoted: Quote) -> Bool {
+  for seat in @stay.grid.seats()..quoted.grid.seats() {
+    block = quoted.grid.block(seat)
+    if block.first == block.end { return false }
+  }
+
+  true
+}
+
 // Returns the component that the others wait for. A tie goes to the first.
 pub fn slowest(offers: Trio<Offer>) -> Component {
   ticks = trio(component => offers.at(component).stay.ticks)
@@ -170,8 +189,9 @@ pub spec fn was_offered(offers: Trio<Offer>, quotes: Trio<Quote>) -> Bool {
 pub spec fn Offer.includes(self, quoted: Quote) -> Bool { quoted == @stay or @changes.has(quoted) }
 
 // Returns the deal that saves the most after its cost, or none if no deal pays. Of equally good
-// deals, it takes one that transfers the fewest workers.
-pub fn settle(offers: Trio<Offer>, remaining: Size) -> Deal? {
+// deals, it takes one that transfers the fewest workers. With a `prospect`, a deal that transfers
+// workers is predicted to save no more than its outlook.
+pub fn settle(offers: Trio<Offer>, remaining: Size, prospect: Prospect? = none) -> Deal? {
   claim if result is some(deal) {
     was_offered(offers, deal.quotes) and pays(offers, deal, remaining)
   }
@@ -193,9 +213,9 @@ pub fn settle(offers: Trio<Offer>, remaining: Size) -> Deal? {
   sizes = trio(component => offers.at(component).stay.grid.seats())
   workers = sizes.ocean + sizes.air + sizes.ice
   current_ticks = offers.at(slowest(offers)).stay.ticks
-  ocean_quotes = offers.ocean.quotes()
-  air_quotes = offers.air.quotes()
-  ice_quotes = offers.ice.quotes().group_by(ice => ice.grid.seats())
+  ocean_quotes = offers.ocean.eligible_quotes(prospect)
+  air_quotes = offers.air.eligible_quotes(prospect)
+  ice_quotes = offers.ice.eligible_quotes(prospect).group_by(ice => ice.grid.seats())
 
   var best: Deal? = none, best_gain = 0, best_transfers = 0
   for ocean_at, ocean in ocean_quotes {
@@ -250,11 +270,24 @@ pub fn settle(offers: Trio<Offer>, remaining: Size) -> Deal? {
         )
         invariant none_beats(offers, [ocean], [air], fitting[..ice_at], remaining, best)
 
-        saving = (current_ticks - max(ocean.ticks, max(air.ticks, ice.ticks))) * remaining
+        var saving = (current_ticks - max(ocean.ticks, max(air.ticks, ice.ticks))) * remaining
         cost = ocean.pause + air.pause + ice.pause
         transfers = max(ocean.grid.seats() - sizes.ocean, 0)
           + max(air.grid.seats() - sizes.air, 0)
           + max(ice.grid.seats() - sizes.ice, 0)
+
+        // An outlook is slow to work out, and can only lower the saving.
+        if (saving - cost, -transfers) <= (best_gain, -best_transfers) { continue }
+        if transfers > 0 and prospect is some(ahead) {
+          proposed = Trio {
+            ocean: ocean.grid.seats(),
+            air: air.grid.seats(),
+            ice: ice.grid.seats(),
+          }
+
+          saving = Int(min(i128(saving), ahead.outlook(proposed)))
+        }
+
         if saving > cost and (saving - cost, -transfers) > (best_gain, -best_transfers) {
           best = Deal { quotes: Trio { ocean, air, ice }, saving, cost }
           (best_gain, best_transfers) = (saving - cost, transfers)

@@ -1,3 +1,8 @@
+import ./climate { World }
+import ./foresight
+import ./grids { Block }
+import ./outlooks { Forecast, Lines }
+
 // Makes the offers of components that have four rows each, of these costs, on even grids.
 fn offers_for(
   ticks: Trio<Ticks>,
@@ -87,4 +92,104 @@ test "no other deal gains more" (
   }
 
   expect (settle(offers, remaining).map(deal => deal.saving - deal.cost) else 0) == best
+}
+
+// Settles the offers that were made after the first interval.
+fn settle_with(lines: Lines, offers: Trio<Offer>, remaining: Size) -> Deal? {
+  sizes = trio(component => offers.at(component).stay.grid.seats())
+  world = World { rows: offers.ice.stay.grid.rows(), columns: 1, intervals: remaining + 1 }
+  forecast = Frozen.of(Forecast(lines, world, sizes.ocean + sizes.air + sizes.ice))
+  measured = trio(component => offers.at(component).pace)
+  settle(offers, remaining, Prospect { forecast, first: 2, sizes, measured })
+}
+
+fn ice_from(interval: Size, ticks: Ticks) -> Lines { Map.of_pairs([((interval, :ice), [ticks])]) }
+
+test "a transfer's outlook has to exceed its cost, and not just equal it" {
+  // The loan saves 20 an interval while the ice lasts, and costs 100.
+  offers = offers_for(slow_ice, spare_ocean, :lend, Prices { worker: 92, row: 2 })
+  expect settle_with(ice_from(7, 0), offers, 50) is none
+  expect settle_with(ice_from(8, 0), offers, 50)?.saving == 120
+}
+
+test "a forecast never raises a saving" {
+  offers = offers_for(slow_ice, spare_ocean, :lend, Prices { worker: 92, row: 2 })
+  expect settle_with(ice_from(2, 1000), offers, 5) is none
+  expect settle_with(ice_from(2, 1000), offers, 6) == settle(offers, 6)
+}
+
+test "a smaller transfer is taken if the outlook doesn't pay for a larger one" {
+  offers =
+    offers_for(slow_ice, Trio { ocean: 4, air: 1, ice: 1 }, :lend, Prices { worker: 15, row: 0 })
+  expect settle(offers, 50)?.sizes().ice == 4
+  expect settle_with(ice_from(3, 0), offers, 50)?.sizes().ice == 2
+}
+
+test "a worker isn't transferred to be idle until the forecast needs it" {
+  // Two workers are enough for the ice's rows today, and later it could use four.
+  even: List<Ticks> = [1, 1, 1, 1]
+  offers = Trio {
+    ocean: offer(balance(even, 4), even, 6, :lend, free),
+    air: offer(balance(even, 1), even, 6, :lend, free),
+    ice: offer(balance(even, 1), [30, 10, 10, 10], 6, :lend, free),
+  }
+
+  deal = settle_with(ice_from(2, 10), offers, 50) else panic("no deal")
+  expect deal.sizes().ice == 2 and deal.saving == 20 * 50
+}
+
+test "with a forecast, no other deal gains more, or as much with fewer transfers" (
+  costs: Trio<[u8; 4]>,
+  later: Trio<[u8; 4]?>,
+  starts: Trio<Few>,
+  sizes: Trio<Few>,
+  worker_price: u8,
+  row_price: Few,
+) {
+  workers = sizes.ocean + sizes.air + sizes.ice
+  prices = Prices { worker: worker_price, row: row_price - 1 }
+  offers = trio(component => {
+    grid = balance([1, 1, 1, 1], sizes.at(component))
+    offer(grid, costs.at(component).map(cost => Ticks(cost)), workers, :lend, prices)
+  })
+
+  var lines: Lines = Map()
+  for component in Component.all {
+    ticks = later.at(component) else continue
+    lines[(2 * starts.at(component), component)] = ticks.map(cost => Ticks(cost))
+  }
+
+  measured = Component.all.map(component => costs.at(component).map(cost => Int(cost)))
+  present = Component.all.map(component => Int(sizes.at(component)))
+  before = max(offers.ocean.stay.ticks, max(offers.air.stay.ticks, offers.ice.stay.ticks))
+  var best: Deal? = none, best_rank = (0, 0)
+  for ocean in offers.ocean.quotes() {
+    for air in offers.air.quotes() {
+      for ice in offers.ice.quotes() {
+        grids = [ocean.grid, air.grid, ice.grid]
+        proposed = grids.map(grid => Int(grid.seats()))
+        var joining = List<Block>()
+        for part, grid in grids {
+          for seat in present[part]..grid.seats() { joining.push(grid.block(seat)) }
+        }
+
+        if proposed.sum() != workers or joining.any(block => block.first == block.end) { continue }
+        var saving = (before - max(ocean.ticks, max(air.ticks, ice.ticks))) * 7
+        if joining.size > 0 {
+          saving = min(
+            saving,
+            foresight.outlook(foresight.plain(lines), measured, 2, 8, present, proposed),
+          )
+        }
+
+        cost = ocean.pause + air.pause + ice.pause
+        if saving > cost and (saving - cost, -joining.size) > best_rank {
+          best = Deal { quotes: Trio { ocean, air, ice }, saving, cost }
+          best_rank = (saving - cost, -joining.size)
+        }
+      }
+    }
+  }
+
+  expect settle_with(lines, offers, 7) == best
 }

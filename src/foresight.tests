@@ -1,8 +1,17 @@
 // A plain model of a deal's outlook, in the ticket's words. It calls nothing of the program's, and
 // numbers the components as model.tests does.
+import ./outlooks { Lines }
 
 // `ticks` has a number for each row, or one for every row.
 pub data Line { interval: Int, part: Int, ticks: List<Int> }
+
+pub fn plain(lines: Lines) -> List<Line> {
+  lines.map((key, ticks) => Line {
+    interval: key.0,
+    part: Int(key.1),
+    ticks: ticks.map(each => Int(each)),
+  })
+}
 
 // `measured` is what each component's rows took in the interval before `first`.
 pub fn outlook(

@@ -7,12 +7,13 @@ import ./courses { Course, is_final, measured, plans_go_on }
 import ./deals { Policy, Prices, offer, slowest }
 import ./grids { Block }
 import ./messages { Action, Bid, Report, ToLeader }
+import ./outlooks { Forecast }
 import ./plans { Plan, Task }
 import ./rosters { WorkerId, one_post }
 import ./routes { are_measured, are_right }
 
 // What all three leaders are told before the run.
-pub data Terms { world: World, policy: Policy, prices: Prices }
+pub data Terms { world: World, policy: Policy, prices: Prices, forecast: Frozen<Forecast>? = none }
 
 pub type Leader { component: Component, terms: Terms, saved: Saved, memory: Memory = Memory {} }
 
@@ -199,7 +200,7 @@ fn Leader.settle(edit self) -> List<Action> {
   offers = Trio { ocean: ocean.offer, air: air.offer, ice: ice.offer }
   if slowest(offers) != @component { return [] }
 
-  next = @saved.plan.next(offers, @terms.world.intervals)
+  next = @saved.plan.next(offers, @terms.world.intervals, @terms.forecast)
   prove every course: Course {
     if @follows(course, @component) { course.has_plan(next) }
   } by {

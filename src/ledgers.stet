@@ -41,6 +41,7 @@ pub type Timings = Trio<List<Ticks>>
 pub type Ledger {
   world: World,
   prices: Prices,
+  has_forecast: Bool,
   keeps_timings: Bool,
   plan: Frozen<Plan>,
   reports: Map<WorkerId, Timed> = Map(),     // for the plan's interval
@@ -87,9 +88,10 @@ pub fn Ledger.new(
   world: World,
   prices: Prices,
   first_plan: Frozen<Plan>,
+  has_forecast: Bool = false,
   keeps_timings: Bool = false,
 ) -> Ledger {
-  Ledger { world, prices, keeps_timings, plan: first_plan }
+  Ledger { world, prices, has_forecast, keeps_timings, plan: first_plan }
 }
 
 // Returns the latest interval that has begun.
@@ -179,7 +181,11 @@ fn Ledger.check_moves(self) {
   saving = @gain() * (@world.intervals - @entries.size)
   cost = @price_of_moves()
   if saving <= cost { fail Breach.unpaid_move }
-  if @plan.deal?.saving != saving or @plan.deal?.cost != cost { fail Breach.misquoted }
+  deal = @plan.deal else fail Breach.misquoted
+
+  // A forecast may lower a transfer's saving, so long as it still pays.
+  least = if @has_forecast and @plan.transfers_workers() { cost + 1 } else { saving }
+  if not (least <= deal.saving <= saving) or deal.cost != cost { fail Breach.misquoted }
 }
 
 // Returns how much shorter the earlier interval would have been with this one's tasks.

@@ -128,6 +128,20 @@ test "a deal that pays, but was bid from the wrong measurements or prices, is ca
   expect ledger.hear_all(2, plan.now, 10) fails :misquoted
 }
 
+// The deal predicts a saving of 10, and the measurements one of `ice_ticks`.
+fn transfer_with_forecast(prices: Prices, ice_ticks: Ticks) {
+  var ledger = Ledger(world, prices, new_ledger().plan, has_forecast: true)
+  ledger.hear_all(1, ledger.plan.now, ice_ticks)
+  plan = ledger.announce(prices)
+  ledger.hear_all(2, plan.now, 10)
+}
+
+test "a forecast may lower a transfer's saving, but not raise it or excuse an unpaid move" {
+  expect transfer_with_forecast(fair, 11) succeeds
+  expect transfer_with_forecast(free, 9) fails :misquoted
+  expect transfer_with_forecast(fair, 9) fails :unpaid_move
+}
+
 test "a deal that the workers ignore is caught" {
   var ledger = new_ledger(fair)
   ledger.hear_all(1, ledger.plan.now, 10)

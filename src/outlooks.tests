@@ -67,11 +67,7 @@ test "an outlook is the plain model's" (
   }
 
   expect prospect.outlook(trio(component => Size(proposed.at(component)))) == foresight.outlook(
-    lines.map((key, ticks) => foresight.Line {
-      interval: key.0,
-      part: Int(key.1),
-      ticks: ticks.map(each => Int(each)),
-    }),
+    foresight.plain(lines),
     Component.all.map(component => measured.at(component)),
     first,
     8,

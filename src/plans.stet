@@ -3,6 +3,7 @@ import ./climate { Positive, World }
 import ./components { Component, Trio, trio }
 import ./deals { Deal, Offer, pays, settle, was_offered }
 import ./grids { Block, Grid, balance }
+import ./outlooks { Forecast, Prospect }
 import ./rosters { CrewSize, Roster, WorkerId, keeps_seats, one_post }
 
 pub type Allocation { pub readonly roster: Roster, pub readonly grids: Trio<Grid> }
@@ -66,7 +67,12 @@ pub fn Plan.first(world: World, sizes: Trio<CrewSize>) -> Plan {
 }
 
 // `offers` are the ones that the components made after this plan's interval.
-pub fn Plan.next(self, offers: Trio<Offer>, intervals: Positive) -> Plan {
+pub fn Plan.next(
+  self,
+  offers: Trio<Offer>,
+  intervals: Positive,
+  forecast: Frozen<Forecast>? = none,
+) -> Plan {
   require @interval < intervals
   claim result.interval == @interval + 1 and result.before == @now
   claim result.now.roster.workers == @now.roster.workers
@@ -82,9 +88,19 @@ pub fn Plan.next(self, offers: Trio<Offer>, intervals: Positive) -> Plan {
       and result.now.grids == trio(component => deal.quotes.at(component).grid)
   }
 
-  deal = settle(offers, intervals - @interval)
+  deal = settle(offers, intervals - @interval, @prospect(offers, forecast))
   now = if deal is some(agreed) { @now.after(agreed) } else { @now }
   Plan { interval: @interval + 1, before: @now, now, deal }
+}
+
+// Returns how the rest of the run looks after this plan's interval, if there's a forecast.
+pub fn Plan.prospect(self, offers: Trio<Offer>, forecast: Frozen<Forecast>?) -> Prospect? {
+  Prospect {
+    forecast: try forecast,
+    first: @interval + 1,
+    sizes: @now.sizes(),
+    measured: trio(component => offers.at(component).pace),
+  }
 }
 
 fn Allocation.after(self, deal: Deal) -> Allocation {

@@ -2,8 +2,10 @@ import ./climate { World }
 import ./components { trio }
 import ./crashes { Crash }
 import ./deals { Policy, Prices }
+import ./foresight
 import ./model
 import ./networks { Percent }
+import ./outlooks { Forecast, Lines }
 import ./plans { Allocation }
 
 fn calm(world: World, sizes: Trio<CrewSize>, policy: Policy, prices: Prices) -> Setup {
@@ -58,8 +60,20 @@ fn price_of_moves(plan: Plan, component: Component, terms: Terms) -> Int {
   price
 }
 
+fn plain_outlook(lines: Lines, measured: [List<Int>], plan: Plan, world: World) -> Int {
+  foresight.outlook(
+    foresight.plain(lines),
+    measured,
+    plan.interval,
+    world.intervals,
+    Component.all.map(component => Int(plan.before.roster.crews.at(component).size)),
+    Component.all.map(component => Int(plan.now.roster.crews.at(component).size)),
+  )
+}
+
 // Holds a run's predictions, prices and computing times to the model's costs and to what moved.
-fn Run.audit(self, terms: Terms) {
+// `lines` are those of the forecast, if there's one.
+fn Run.audit(self, terms: Terms, lines: Lines? = none) {
   world = terms.world
   costs = model.costs(world.rows, world.columns, world.intervals, world.thaw)
   for done, entry in @entries {
@@ -75,7 +89,12 @@ fn Run.audit(self, terms: Terms) {
     deal = plan.deal else continue
     measured = costs[done - 1]
     gain = interval_ticks(plan.before, measured) - interval_ticks(plan.now, measured)
-    expect deal.saving == gain * (world.intervals - done) and deal.saving > deal.cost
+    var saving = gain * (world.intervals - done)
+    if lines is some(forecast) and plan.now.roster != plan.before.roster {
+      saving = min(saving, plain_outlook(forecast, measured, plan, world))
+    }
+
+    expect deal.saving == saving and deal.saving > deal.cost
     expect deal.cost == Component.all.sum(component => plan.pause(component))
   }
 }
@@ -115,6 +134,48 @@ test "any policy under any faults gives the model's fields and exchanged totals,
   expect rough.costs() == model.costs(rows, columns, intervals, world.thaw)
   expect rough.plans() == run(setup).plans()
   rough.audit(setup.terms)
+}
+
+fn Setup.with_forecast(self, lines: Lines) -> Setup {
+  forecast = Frozen.of(Forecast(lines, @terms.world, @sizes.ocean + @sizes.air + @sizes.ice))
+  Setup { ..self, terms: Terms { ..@terms, forecast } }
+}
+
+// These runs are long enough for the ice to borrow, and most have a thaw.
+fn small_ice_age(rows: Few, thaw: Several, sizes: Trio<Few>, price: Several) -> Setup {
+  world = World { rows: rows + 2, columns: 2, intervals: 14, thaw: thaw + 6 }
+  crews = trio(component => CrewSize(sizes.at(component)))
+  Setup {
+    ..calm(world, crews, :lend, Prices { worker: 3 * (price - 1), row: price / 4 }),
+    keeps_timings: true,
+  }
+}
+
+fn Setup.with_faults(self, seed: u32) -> Setup {
+  links = Links { delay: 4, loss: 20, repeats: 20 }
+  Setup { ..self, links, outages: Outages { rate: 20, downtime: 30 }, seed }
+}
+
+test "a wrong forecast under faults changes no cell or total, and allows no unpaid transfer" (
+  rows: Few,
+  thaw: Several,
+  sizes: Trio<Few>,
+  price: Several,
+  seed: u32,
+) {
+  plain = small_ice_age(rows, thaw, sizes, price)
+  world = plain.terms.world
+  var lines: Lines = Map(), rng = random.new(seed)
+  for _ in 0..rng.below(8) {
+    component = rng.choice(Component.all) else panic("there are components")
+    lines[(rng.between(1, 16), component)] = List.filled_by(world.rows, _ => Ticks(rng.below(20)))
+  }
+
+  setup = plain.with_forecast(lines)
+  rough = run(setup.with_faults(seed))
+  expect rough.outcome() == model.run(world.rows, 2, 14, world.thaw)
+  expect rough.plans() == run(setup).plans()
+  rough.audit(setup.terms, lines)
 }
 
 test "every saving is predicted from what the rows really took in the interval before" {
