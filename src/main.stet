@@ -6,8 +6,10 @@ import ./comparison
 import ./components { Trio }
 import ./crashes { Crash, Outages }
 import ./deals { Policy, Prices }
+import ./forecast_files
 import ./leaders { Terms }
 import ./networks { Links, LossPercent, Percent }
+import ./outlooks { Forecast, Lines }
 import ./reports
 import ./simulation { Setup }
 import ./summary
@@ -34,6 +36,7 @@ data Options {
   downtime: Amount = 200,     // ticks until a crashed node restarts
   seed: Int = 1,              // chooses the delays and faults
   compare: Bool,              // also run the other policies, and compare their waiting
+  forecast: cli.File?,        // check each transfer against lines like 40,ice,9,4,4,8
   report: Report = :summary,  // what to print
 }
   where crash.all(each => each.node is not :worker(id) or id < ocean + air + ice),
@@ -44,12 +47,15 @@ Options is cli.Cli {
   policy as "--policy", crash as "--crash NODE@TICK", report as "--report"
 }
 
-fn Options.setup(self) -> Setup {
+// `lines` are those of the forecast, if there's one.
+fn Options.setup(self, lines: Lines?) -> Setup {
+  world = World { rows: @rows, columns: @columns, intervals: @intervals, thaw: @thaw }
   Setup {
     terms: Terms {
-      world: World { rows: @rows, columns: @columns, intervals: @intervals, thaw: @thaw },
+      world,
       policy: @policy,
       prices: Prices { worker: @worker_cost, row: @row_cost },
+      forecast: lines.map(given => Frozen.of(Forecast(given, world, @ocean + @air + @ice))),
     },
     sizes: Trio { ocean: @ocean, air: @air, ice: @ice },
     links: Links { delay: @delay, loss: @loss, repeats: @repeats },
@@ -59,8 +65,22 @@ fn Options.setup(self) -> Setup {
   }
 }
 
-fn simulate_and_describe(options: Options) -> Text {
-  setup = options.setup()
+type BadLine { number: Int, problem: forecast_files.Problem }
+
+fn read_forecast(path: Path, rows: Size) -> Lines {
+  var lines: Lines = Map(), number = 0
+  io.reader(path).each_line(line => {
+    number += 1
+    forecast_files.add_line(edit lines, line, rows) catch problem {
+      fail BadLine { number, problem }
+    }
+  })
+
+  lines
+}
+
+fn simulate_and_describe(options: Options, lines: Lines?) -> Text {
+  setup = options.setup(lines)
   run = simulation.run(setup)
   var text = match options.report {
     :summary => summary.describe(run)
@@ -77,7 +97,17 @@ fn simulate_and_describe(options: Options) -> Text {
 
 fn main() -> u8 {
   options = cli.read<Options>("climate") catch e { return cli.report(e) }
-  text = simulate_and_describe(options) catch breach {
+  var lines: Lines? = none
+  if options.forecast is some(file) {
+    lines = read_forecast(file.path(), options.rows) catch e {
+      return match e {
+        BadLine(bad) => io.report(2, "climate: {file}: line {bad.number}: {bad.problem.message}")
+        io.Error(reason) => io.report(2, "climate: {reason}")
+      }
+    }
+  }
+
+  text = simulate_and_describe(options, lines) catch breach {
     return io.report(1, "climate: a rule was broken: {breach.message}")
   }
 

@@ -1,5 +1,5 @@
 // These tests run the real main on a simulated machine.
-import server/scenarios { CommandResult, run_command }
+import server/scenarios { CommandResult, run_command, write_file }
 
 fn with_tool(scene: fn()) { scenarios.run(main, autostart: false, scene) }
 
@@ -232,5 +232,92 @@ test "deals that only move rows aren't transfers" with scenarios {
   with_tool(() => {
     expect run_command("--rows 9 --intervals 14 --policy reshape --report transfers")
       == transfers([])
+  })
+}
+
+fn run_with_forecast(arguments: Str, forecast: [u8]) -> CommandResult {
+  write_file("forecast.csv", forecast)
+  run_command("{arguments} --forecast forecast.csv")
+}
+
+fn own_timings(arguments: Str) -> Text { run_command("{arguments} --report timings").stdout }
+
+test "a run's own timings keep it from that mistake, whatever the faults" with scenarios {
+  rough = each("", faults)
+  with_tool(() => {
+    expect run_with_forecast("{thawing} --report transfers {rough}", own_timings(thawing))
+      == transfers(["2,3,2,2,43,108,229"])
+  })
+}
+
+const four_rows = "--rows 4 --columns 2 --ocean 4 --air 2 --ice 1 --row-cost 1 --report transfers"
+
+test "a forecast may be out of order, with CRLF, blank lines and lines beyond the end"
+    with scenarios {
+  arguments = "{four_rows} --intervals 14 --thaw 12 --worker-cost 20"
+  with_tool(() => {
+    expect run_with_forecast(arguments, "99,air,500\r\n\r\n13,ice,2\r\n")
+      == transfers(["4,3,2,2,25,45,155"])
+  })
+}
+
+test "a forecast of heavy ice brings no worker that today's rows can't pay for or use"
+    with scenarios {
+  arguments = "{four_rows} --intervals 15 --thaw 13 --worker-cost 5"
+  with_tool(() => {
+    expect run_with_forecast(arguments, each("9,ice,60\n", "9,ice,60"))
+      == transfers(["3,3,2,2,10,26,193"])
+  })
+}
+
+test "a bad forecast is refused, by its first bad line" with scenarios {
+  (forecast, message) = each(
+    (
+      "1,ocean,48\n\n900,ice,9,4,4\nx\n",
+      "line 3: expected ticks for each row, or one number for every row",
+    ),
+    (
+      "5,ice,9,4,4,8\n5,air,36\n6,ice,7\n5,ice,7\n",
+      "line 4: an earlier line has the same interval and component",
+    ),
+  )
+
+  policy = each(Policy.all)
+  with_tool(() => {
+    expect run_with_forecast("--rows 4 --policy {policy}", forecast)
+      == CommandResult { exit_code: 2, stderr: "climate: forecast.csv: {message}\n" }
+  })
+}
+
+test "a forecast that's missing or isn't text is refused" with scenarios {
+  with_tool(() => {
+    expect run_command("--forecast gone.csv")
+      == CommandResult { exit_code: 2, stderr: "climate: \"gone.csv\": no such file or folder\n" }
+    expect run_with_forecast("", ['\n', '1', ',', 0xff]) == CommandResult {
+      exit_code: 2,
+      stderr: "climate: forecast.csv: line 2: the component must be ocean, air or ice\n",
+    }
+  })
+}
+
+type Few = Int where 1 <= it <= 5
+type Cheap = Int where 0 <= it <= 40
+
+test "with its own timings as the forecast, every transfer's hindsight exceeds its cost" (
+  rows: Few,
+  thaw: Few,
+  sizes: Trio<Few>,
+  price: Cheap,
+) with scenarios {
+  arguments = "--rows {rows + 2} --columns 2 --intervals 18 --thaw {3 * thaw} --worker-cost {price}"
+    + " --row-cost {price % 3} --ocean {sizes.ocean} --air {sizes.air} --ice {sizes.ice}"
+  with_tool(() => {
+    result = run_with_forecast("{arguments} --report transfers", own_timings(arguments))
+    expect result.exit_code == 0
+    for line in result.stdout.lines()[1..] {
+      [_, _, _, _, cost, predicted, hindsight] =
+        line.split(',').filter_map(field => field.to_int()) else panic("a line has seven numbers")
+      expect cost < predicted <= hindsight
+    }
   })
 }
