@@ -44,7 +44,10 @@ data Options {
     not compare or report is :summary, "--compare only goes with --report summary"
 
 Options is cli.Cli {
-  policy as "--policy", crash as "--crash NODE@TICK", report as "--report"
+  policy as "--policy",
+  crash as "--crash NODE@TICK",
+  forecast as "--forecast FILE",
+  report as "--report"
 }
 
 // `lines` are those of the forecast, if there's one.

@@ -300,6 +300,31 @@ test "a forecast that's missing or isn't text is refused" with scenarios {
   })
 }
 
+test "a comparison lends by the forecast, whichever policy was asked for" with scenarios {
+  arguments = "--intervals 114 --thaw 40 --ocean 6 --air 6 --ice 6 --worker-cost 5000"
+  policy = each(:lend, Policy.fixed)
+  with_tool(() => {
+    expect run_command(arguments).stdout.contains("Elapsed: 95367 ticks")
+    expect run_with_forecast(
+      "{arguments} --policy {policy} --compare",
+      own_timings(arguments),
+    ).stdout
+      .contains("""
+        lend           15890      24108       2486    49847
+        reshape        15890      24108       2486    49847
+        """)
+  })
+}
+
+test "an empty forecast still holds a transfer to the present crews' fastest grids" with scenarios {
+  arguments =
+    "--intervals 114 --thaw 40 --ocean 6 --air 6 --ice 6 --worker-cost 5000 --report transfers"
+  with_tool(() => {
+    expect run_command(arguments).stdout.contains("\n31,3,3,12,")
+    expect run_with_forecast(arguments, "").stdout.contains("\n26,4,3,11,10106,10591,1628\n34,")
+  })
+}
+
 type Few = Int where 1 <= it <= 5
 type Cheap = Int where 0 <= it <= 40
 

@@ -25,3 +25,12 @@ if [ -c /dev/full ]; then
   "$PROGRAM" > /dev/full 2> err || code=$?
   test "$code" = 3
 fi
+
+# One run's timings can be piped to another, and change no field.
+"$PROGRAM" --report timings | fields foreseen --forecast /dev/stdin
+cmp still foreseen
+
+code=0
+"$PROGRAM" --forecast . > out 2> err || code=$?
+test "$code" = 2
+test ! -s out
