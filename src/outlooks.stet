@@ -1,4 +1,6 @@
 // What a change of crew sizes would save, if rows cost what a forecast says.
+part running_totals
+
 import ./climate { Ticks, World }
 import ./components { Component, Trio, trio }
 import ./grids { balance }
@@ -13,16 +15,29 @@ pub type Pace = List<Ticks>
 
 // The paces are worked out once, since every negotiation looks at all the intervals to come.
 pub type Forecast { intervals: List<Expected> }
+  claim are_stretches(@intervals)
 
 // A pace is none where no line holds. All three have been the same since the interval `since`.
 type Expected { paces: Trio<Frozen<Pace>?>, since: Size }
 
 // `workers` counts those of all components.
 pub fn Forecast.new(lines: Lines, world: World, workers: Size) -> Forecast {
+  // Each line holds from its interval until its component's next.
+  claim result.intervals.size == world.intervals
+  claim every at in 0..world.intervals {
+    follows_lines(result.intervals, at, lines, world.rows, workers)
+  }
+
   var intervals = List<Expected>(), latest = Expected { paces: trio(_ => none), since: 1 }
   for interval in 1..world.intervals + 1 {
+    invariant intervals.size == interval - 1 and are_stretches(intervals)
+    invariant latest == (intervals.last() else Expected { paces: trio(_ => none), since: 1 })
+    invariant every at in 0..intervals.size {
+      follows_lines(intervals, at, lines, world.rows, workers)
+    }
+
     paces = trio(component => {
-      ticks = lines.get((interval, component)) else return latest.paces.at(component)
+      ticks = lines.get((Size(interval), component)) else return latest.paces.at(component)
       Frozen.of(pace(ticks, world.rows, workers))
     })
 
@@ -34,6 +49,8 @@ pub fn Forecast.new(lines: Lines, world: World, workers: Size) -> Forecast {
 }
 
 fn pace(line: [Ticks], rows: Size, workers: Size) -> Pace {
+  claim result.size == workers - 2 and is_pace_of_line(result, line, rows)
+
   row_ticks = if line is [ticks] { List.filled(rows, ticks) } else { copy line }
 
   // The other two components keep a worker each.
@@ -51,13 +68,19 @@ pub data Prospect {
 // Returns the highest that the running total of ticks saved would reach with crews of these sizes.
 // A forecast's largest numbers can add up to more than an Int holds.
 pub fn Prospect.outlook(self, sizes: Trio<Size>) -> i128 {
+  claim result == @highest(@first, sizes)
+
   // This works back from the run's end, a stretch of equal intervals at a time. At each step,
   // `highest` is the outlook from the interval after `last`.
   var highest: i128 = 0, last = @forecast.intervals.size
   while last >= @first {
+    invariant @first - 1 <= last <= @forecast.intervals.size or last == @forecast.intervals.size
+    invariant highest == @highest(last + 1, sizes)
+
     expected = @forecast.intervals[last - 1]
     from = max(expected.since, @first)
     saved = @length(expected, @sizes) - @length(expected, sizes)
+    proof stretch_adds_up(self, from, last, sizes, saved)
     highest = max(highest + i128(saved) * (last + 1 - from), 0)
     last = from - 1
   }
@@ -66,6 +89,8 @@ pub fn Prospect.outlook(self, sizes: Trio<Size>) -> i128 {
 }
 
 fn Prospect.length(self, expected: Expected, sizes: Trio<Size>) -> Ticks {
+  claim result == @longest(expected.paces, sizes)
+
   ticks = trio(component => {
     fewer = sizes.at(component) - 1
     if expected.paces.at(component) is some(pace) {
