@@ -14,11 +14,42 @@ spec fn Quote.keeps_one_more(self, other: Quote) -> Bool {
   @grid.seats() == other.grid.seats() + 1 and @ticks <= other.ticks and @pause <= other.pause
 }
 
-// Returns what three quotes save over the remaining intervals, after their pauses.
-spec fn gain(offers: Trio<Offer>, ocean: Quote, air: Quote, ice: Quote, remaining: Int) -> Int {
+// Says that a quote was offered and, with a forecast, leaves no worker that joins without rows.
+pub spec fn Offer.is_eligible(self, quoted: Quote, prospect: Prospect?) -> Bool {
+  @includes(quoted) and (prospect is none or has_rows_from(quoted.grid, @stay.grid.seats()))
+}
+
+spec fn has_rows_from(grid: Grid, first_seat: Size) -> Bool {
+  every seat in first_seat..grid.seats() { grid.cuts[seat] < grid.cuts[seat + 1] }
+}
+
+// Returns what three quotes are predicted to save over the remaining intervals.
+spec fn predicted(
+  offers: Trio<Offer>,
+  ocean: Quote,
+  air: Quote,
+  ice: Quote,
+  remaining: Int,
+  prospect: Prospect?,
+) -> Int {
   before = max(offers.ocean.stay.ticks, max(offers.air.stay.ticks, offers.ice.stay.ticks))
-  (before - max(ocean.ticks, max(air.ticks, ice.ticks))) * remaining
-    - (ocean.pause + air.pause + ice.pause)
+  measured = (before - max(ocean.ticks, max(air.ticks, ice.ticks))) * remaining
+  ahead = prospect else return measured
+  if transfers_in(offers, ocean, air, ice) == 0 { return measured }
+  sizes = Trio { ocean: ocean.grid.seats(), air: air.grid.seats(), ice: ice.grid.seats() }
+  min(measured, ahead.highest(ahead.first, sizes))
+}
+
+// The same, after their pauses.
+spec fn gain(
+  offers: Trio<Offer>,
+  ocean: Quote,
+  air: Quote,
+  ice: Quote,
+  remaining: Int,
+  prospect: Prospect?,
+) -> Int {
+  predicted(offers, ocean, air, ice, remaining, prospect) - (ocean.pause + air.pause + ice.pause)
 }
 
 // Says that no worker rides along in a deal. It would gain less if a borrower took any of its
@@ -28,13 +59,13 @@ pub spec fn needs_every_transfer(offers: Trio<Offer>, deal: Deal, remaining: Int
   net = deal.saving - deal.cost
   every fewer: Quote {
     (if offers.ocean.borrows_one_fewer(fewer, ocean) {
-      gain(offers, fewer, air, ice, remaining) < net
+      gain(offers, fewer, air, ice, remaining, none) < net
     })
       and (if offers.air.borrows_one_fewer(fewer, air) {
-        gain(offers, ocean, fewer, ice, remaining) < net
+        gain(offers, ocean, fewer, ice, remaining, none) < net
       })
       and (if offers.ice.borrows_one_fewer(fewer, ice) {
-        gain(offers, ocean, air, fewer, remaining) < net
+        gain(offers, ocean, air, fewer, remaining, none) < net
       })
   }
 }
@@ -63,10 +94,11 @@ spec fn beats(
   air: Quote,
   ice: Quote,
   remaining: Int,
+  prospect: Prospect?,
   best: Deal?,
 ) -> Bool {
   if not seats_everyone(offers, ocean, air, ice) { return false }
-  gained = gain(offers, ocean, air, ice, remaining)
+  gained = gain(offers, ocean, air, ice, remaining, prospect)
   deal = best else return gained > 0
   gained > deal.saving - deal.cost
     or (gained == deal.saving - deal.cost
@@ -74,11 +106,13 @@ spec fn beats(
         < transfers_in(offers, deal.quotes.ocean, deal.quotes.air, deal.quotes.ice))
 }
 
-// Says that no quotes that were offered make a better deal, or any that pays if there's none.
-pub spec fn is_best(offers: Trio<Offer>, best: Deal?, remaining: Int) -> Bool {
+// Says that no eligible quotes make a better deal, or any that pays if there's none.
+pub spec fn is_best(offers: Trio<Offer>, best: Deal?, remaining: Int, prospect: Prospect?) -> Bool {
   every ocean: Quote, air: Quote, ice: Quote {
-    if offers.ocean.includes(ocean) and offers.air.includes(air) and offers.ice.includes(ice) {
-      not beats(offers, ocean, air, ice, remaining, best)
+    if offers.ocean.is_eligible(ocean, prospect)
+        and offers.air.is_eligible(air, prospect)
+        and offers.ice.is_eligible(ice, prospect) {
+      not beats(offers, ocean, air, ice, remaining, prospect, best)
     }
   }
 }
@@ -87,7 +121,7 @@ proof fn best_needs_every_transfer(offers: Trio<Offer>, deal: Deal, remaining: S
   require offers.ocean.can_keep_workers(),
     offers.air.can_keep_workers(),
     offers.ice.can_keep_workers()
-  require was_offered(offers, deal.quotes), is_best(offers, deal, remaining)
+  require was_offered(offers, deal.quotes), is_best(offers, deal, remaining, none)
   require seats_everyone(offers, deal.quotes.ocean, deal.quotes.air, deal.quotes.ice)
   claim needs_every_transfer(offers, deal, remaining)
 }
@@ -108,11 +142,14 @@ spec fn none_beats(
   airs: [Quote],
   ices: [Quote],
   remaining: Int,
+  prospect: Prospect?,
   best: Deal?,
 ) -> Bool {
   every ocean in oceans {
     every air in airs {
-      every ice in ices { not beats(offers, ocean, air, ice, remaining, best) }
+      every ice in ices {
+        not beats(offers, ocean, air, ice, remaining, prospect, best)
+      }
     }
   }
 }

@@ -5,7 +5,7 @@ part bargains
 import ./climate { Amount, Ticks }
 import ./components { Component, Trio, trio }
 import ./grids { Grid, balance }
-import ./outlooks { Pace, Prospect }
+import ./outlooks { Pace, Prospect, fastest_ticks, is_pace_of }
 
 pub type Policy =
   | lend     // lend workers and reshape grids
@@ -57,6 +57,9 @@ pub fn offer(
   claim result.stay.grid == grid and result.stay.is_true(grid, row_ticks, prices)
   claim every change in result.changes { change.is_true(grid, row_ticks, prices) }
 
+  claim is_pace_of(result.pace, row_ticks)
+  claim if policy is :lend and workers >= 2 { result.pace.size == workers - 2 }
+
   // The policy decides which sizes of crew are quoted for.
   claim match policy {
     :lend => every seats in 1..workers - 1 {
@@ -77,6 +80,7 @@ pub fn offer(
 
   var changes = List<Quote>(), latest = List<Quote>(), pace: Pace = []
   for fewer_seats in 0..most_seats {
+    invariant pace.size == fewer_seats and is_pace_of(pace, row_ticks)
     invariant are_quotes_for(fewer_seats, latest, grid, row_ticks, prices)
     invariant if policy is :lend {
       every seats in 1..fewer_seats + 1 { changes.any(change => change.grid.seats() == seats) }
@@ -113,7 +117,7 @@ fn quotes_for(
   prices: Prices,
 ) -> List<Quote> {
   spec is_sound = are_quotes_for(seats - 1, fewer, current, row_ticks, prices)
-  claim result.size > 0
+  claim result.size > 0 and fastest_ticks(row_ticks, seats) == result[0].ticks
   claim if is_sound { are_quotes_for(seats, result, current, row_ticks, prices) }
   claim if is_sound and seats <= current.seats() {
     every other in fewer {
@@ -142,6 +146,8 @@ fn Offer.quotes(self) -> List<Quote> { [@stay] + @changes }
 
 // An outlook only knows of crew sizes, so it could favor a worker that would have no rows for now.
 fn Offer.eligible_quotes(self, prospect: Prospect?) -> List<Quote> {
+  claim every quoted: Quote { result.has(quoted) == @is_eligible(quoted, prospect) }
+
   var quotes = @quotes()
   if prospect is not none { quotes.retain(quoted => @employs_newcomers(quoted)) }
   quotes
@@ -149,6 +155,8 @@ fn Offer.eligible_quotes(self, prospect: Prospect?) -> List<Quote> {
 
 // Whether each worker that would join the component is given rows.
 fn Offer.employs_newcomers(self, quoted: Quote) -> Bool {
+  claim result == has_rows_from(quoted.grid, @stay.grid.seats())
+
   for seat in @stay.grid.seats()..quoted.grid.seats() {
     block = quoted.grid.block(seat)
     if block.first == block.end { return false }
@@ -170,12 +178,11 @@ pub fn slowest(offers: Trio<Offer>) -> Component {
 }
 
 // The rule for a transfer: an interval lasts as long as its slowest component, and what the quotes
-// take off that, over the remaining intervals, has to exceed all of their pauses.
-pub spec fn pays(offers: Trio<Offer>, deal: Deal, remaining: Int) -> Bool {
+// take off that, over the remaining intervals, has to exceed all of their pauses. With a
+// forecast, so does the outlook.
+pub spec fn pays(offers: Trio<Offer>, deal: Deal, remaining: Int, prospect: Prospect?) -> Bool {
   quotes = deal.quotes
-  before = max(offers.ocean.stay.ticks, max(offers.air.stay.ticks, offers.ice.stay.ticks))
-  after = max(quotes.ocean.ticks, max(quotes.air.ticks, quotes.ice.ticks))
-  deal.saving == (before - after) * remaining
+  deal.saving == predicted(offers, quotes.ocean, quotes.air, quotes.ice, remaining, prospect)
     and deal.cost == quotes.ocean.pause + quotes.air.pause + quotes.ice.pause
     and deal.saving > deal.cost
 }
@@ -193,7 +200,14 @@ pub spec fn Offer.includes(self, quoted: Quote) -> Bool { quoted == @stay or @ch
 // workers is predicted to save no more than its outlook.
 pub fn settle(offers: Trio<Offer>, remaining: Size, prospect: Prospect? = none) -> Deal? {
   claim if result is some(deal) {
-    was_offered(offers, deal.quotes) and pays(offers, deal, remaining)
+    was_offered(offers, deal.quotes) and pays(offers, deal, remaining, prospect)
+  }
+
+  // With a forecast, every worker that's transferred is given rows.
+  claim if result is some(deal) {
+    every component: Component {
+      offers.at(component).is_eligible(deal.quotes.at(component), prospect)
+    }
   }
 
   // Nobody pauses for a change when the run is over, or for one that would slow it down.
@@ -203,9 +217,11 @@ pub fn settle(offers: Trio<Offer>, remaining: Size, prospect: Prospect? = none) 
     }
   }
 
-  // No other choice of quotes is better, and no worker is transferred in vain.
-  claim is_best(offers, result, remaining)
+  // No other choice of quotes is better, and no worker is transferred in vain. With a forecast, a
+  // worker may be there for the outlook's sake.
+  claim is_best(offers, result, remaining, prospect)
   claim if result is some(deal)
+      and prospect is none
       and every component: Component { offers.at(component).can_keep_workers() } {
     needs_every_transfer(offers, deal, remaining)
   }
@@ -215,7 +231,8 @@ pub fn settle(offers: Trio<Offer>, remaining: Size, prospect: Prospect? = none) 
   current_ticks = offers.at(slowest(offers)).stay.ticks
   ocean_quotes = offers.ocean.eligible_quotes(prospect)
   air_quotes = offers.air.eligible_quotes(prospect)
-  ice_quotes = offers.ice.eligible_quotes(prospect).group_by(ice => ice.grid.seats())
+  ice_quotes = offers.ice.eligible_quotes(prospect)
+  ice_by_seats = ice_quotes.group_by(ice => ice.grid.seats())
 
   var best: Deal? = none, best_gain = 0, best_transfers = 0
   for ocean_at, ocean in ocean_quotes {
@@ -224,8 +241,9 @@ pub fn settle(offers: Trio<Offer>, remaining: Size, prospect: Prospect? = none) 
       offers,
       ocean_quotes[..ocean_at],
       air_quotes,
-      offers.ice.quotes(),
+      ice_quotes,
       remaining,
+      prospect,
       best,
     )
 
@@ -235,40 +253,44 @@ pub fn settle(offers: Trio<Offer>, remaining: Size, prospect: Prospect? = none) 
         offers,
         ocean_quotes[..ocean_at],
         air_quotes,
-        offers.ice.quotes(),
+        ice_quotes,
         remaining,
+        prospect,
         best,
       )
       invariant none_beats(
         offers,
         [ocean],
         air_quotes[..air_at],
-        offers.ice.quotes(),
+        ice_quotes,
         remaining,
+        prospect,
         best,
       )
 
       seats_left = Size.of(workers - ocean.grid.seats() - air.grid.seats()) else continue
-      fitting = ice_quotes.get(seats_left) else continue
+      fitting = ice_by_seats.get(seats_left) else continue
       for ice_at, ice in fitting {
         invariant is_tracked(offers, best, best_gain, best_transfers)
         invariant none_beats(
           offers,
           ocean_quotes[..ocean_at],
           air_quotes,
-          offers.ice.quotes(),
+          ice_quotes,
           remaining,
+          prospect,
           best,
         )
         invariant none_beats(
           offers,
           [ocean],
           air_quotes[..air_at],
-          offers.ice.quotes(),
+          ice_quotes,
           remaining,
+          prospect,
           best,
         )
-        invariant none_beats(offers, [ocean], [air], fitting[..ice_at], remaining, best)
+        invariant none_beats(offers, [ocean], [air], fitting[..ice_at], remaining, prospect, best)
 
         var saving = (current_ticks - max(ocean.ticks, max(air.ticks, ice.ticks))) * remaining
         cost = ocean.pause + air.pause + ice.pause
@@ -297,6 +319,7 @@ pub fn settle(offers: Trio<Offer>, remaining: Size, prospect: Prospect? = none) 
   }
 
   proof if best is some(deal)
+      and prospect is none
       and every component: Component { offers.at(component).can_keep_workers() } {
     best_needs_every_transfer(offers, deal, remaining)
   }

@@ -84,7 +84,7 @@ pub fn Plan.next(
   claim match result.deal {
     none => result.now == @now
     some(deal) => was_offered(offers, deal.quotes)
-      and pays(offers, deal, intervals - @interval)
+      and pays(offers, deal, intervals - @interval, @prospect(offers, forecast))
       and result.now.grids == trio(component => deal.quotes.at(component).grid)
   }
 

@@ -5,6 +5,7 @@ import ./components { Component, Trio }
 import ./deals { Offer, Prices, offer }
 import ./grids { Grid }
 import ./leaders { Terms }
+import ./outlooks { Prospect, is_pace_of }
 import ./plans { Allocation, Plan }
 import ./rosters { Roster, WorkerId, keeps_seats, one_post }
 
@@ -115,7 +116,8 @@ pub spec fn is_negotiated(
 }
 
 // Says that nothing moves from `plan` to `next` unless the saving by the measurements, over the
-// remaining intervals, exceeds the price of what moves. A deal reports that saving and that price.
+// remaining intervals, exceeds the price of what moves. A deal reports that price, and that saving
+// unless a forecast lowers it.
 pub spec fn is_justified(
   next: Plan,
   plan: Plan,
@@ -131,10 +133,38 @@ pub spec fn is_justified(
     })
     and match next.deal {
       none => next.now == plan.now
-      some(deal) => deal.saving == gain * (terms.world.intervals - plan.interval)
+      some(deal) => is_predicted(
+        deal.saving,
+        gain * (terms.world.intervals - plan.interval),
+        next,
+        measured,
+        terms,
+      )
         and deal.cost == next.pause(:ocean) + next.pause(:air) + next.pause(:ice)
         and deal.saving > deal.cost
     }
+}
+
+// Says that a saving is the one `by_measurements`, or a transfer's outlook if that's less.
+spec fn is_predicted(
+  saving: Int,
+  by_measurements: Int,
+  next: Plan,
+  measured: Trio<List<Ticks>>,
+  terms: Terms,
+) -> Bool {
+  forecast = terms.forecast else return saving == by_measurements
+  if not next.transfers_workers() { return saving == by_measurements }
+  any prospect: Prospect {
+    prospect.forecast == forecast
+      and prospect.first == next.interval
+      and prospect.sizes == next.before.sizes()
+      and (every component: Component {
+        prospect.measured.at(component).size == next.now.roster.workers - 2
+          and is_pace_of(prospect.measured.at(component), measured.at(component))
+      })
+      and saving == min(by_measurements, prospect.highest(next.interval, next.now.sizes()))
+  }
 }
 
 pub proof fn moves_pay(
@@ -167,6 +197,13 @@ proof fn quote_is_true(
   spec grid = next.now.grids.at(component)
   claim was.rows() == row_ticks.size and grid.rows() == row_ticks.size
   claim next.pause(component) == price(plan.now, next.now, component, terms.prices)
+  claim offers.at(component).stay.grid == was and is_pace_of(offers.at(component).pace, row_ticks)
+  claim if terms.policy is :lend {
+    offers.at(component).pace.size == plan.now.roster.workers - 2
+  } else {
+    grid.seats() == was.seats()
+  }
+
   claim offers.at(component).stay.ticks == slowest_block(was, row_ticks)
   claim if next.deal is some(deal) {
     deal.quotes.at(component).ticks == slowest_block(grid, row_ticks)
