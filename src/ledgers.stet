@@ -42,7 +42,7 @@ pub type Ledger {
   world: World,
   prices: Prices,
   has_forecast: Bool,
-  keeps_timings: Bool,
+  pub readonly keeps_timings: Bool,
   plan: Frozen<Plan>,
   reports: Map<WorkerId, Timed> = Map(),     // for the plan's interval
   earlier: Map<WorkerId, Timed> = Map(),     // for the one before it
@@ -63,7 +63,14 @@ pub spec fn Ledger.follows(self, course: Course) -> Bool {
   @world == course.terms.world
     and @has_heard_truly(course)
     and (every at, entry in @entries { entry.plan.interval == at + 1 and entry.follows(course) })
+    and @timings.size == (if @keeps_timings { @entries.size } else { 0 })
+    and are_timings_of(@world, @timings)
     and @entries.size == @plan.interval - Int(@reports.size < @plan.now.roster.workers)
+}
+
+// Says that these are what the undivided climate's rows take, from the first interval on.
+pub spec fn are_timings_of(world: World, timings: [Timings]) -> Bool {
+  every at, taken in timings { taken == all_measured(world, at + 1) }
 }
 
 spec fn Ledger.has_heard_truly(self, course: Course) -> Bool {
@@ -149,10 +156,28 @@ fn Ledger.record(edit self, now: Ticks, report: Frozen<Report>) {
 
 // Returns what each of a component's rows took, as its owner reported it.
 fn Ledger.row_ticks(self, component: Component) -> List<Ticks> {
-  List.filled_by(@world.rows, row => {
-    timed = @reports.get(@plan.now.owner(component, row)) else panic("every worker has reported")
-    timed.report.row_ticks[row - timed.report.task.block.first]
-  })
+  claim every course: Course {
+    if @has_heard_truly(course) and @world == course.terms.world {
+      result == all_measured(@world, @plan.interval).at(component)
+    }
+  }
+
+  var row_ticks = List<Ticks>()
+  for row in 0..@world.rows {
+    invariant row_ticks.size == row
+    invariant every course: Course {
+      if @has_heard_truly(course) and @world == course.terms.world {
+        every done, ticks in row_ticks { ticks == @world.ticks(@plan.interval, component, done) }
+      }
+    }
+
+    owner = @plan.now.owner(component, row)
+    timed = @reports.get(owner) else panic("every worker has reported")
+    proof one_owner(@plan.now, component, row, owner)
+    row_ticks.push(timed.report.row_ticks[row - timed.report.task.block.first])
+  }
+
+  row_ticks
 }
 
 fn Ledger.reports_of(self, component: Component) -> List<Timed> {

@@ -1,11 +1,13 @@
 // Writes the reports that other programs and later runs can read. They only use a run's plans and
 // timings, which faults don't change.
 import ./climate { World }
-import ./components { Component, trio }
+import ./components { Component, Trio, trio }
+import ./leaders { Terms }
 import ./ledgers { Timings }
-import ./outlooks { Forecast, Lines, Prospect }
+import ./outlooks { Forecast, Lines, Prospect, measurements_are_unused }
 import ./plans { Plan }
 import ./simulation { Run }
+import ./transfers { is_justified }
 
 // Returns a forecast file that says what each row took.
 pub fn timings(taken: [Timings]) -> Text {
@@ -56,4 +58,35 @@ fn hindsight(plan: Plan, taken: Frozen<Forecast>) -> i128 {
   }
 
   prospect.outlook(plan.now.sizes())
+}
+
+// If a run's forecast is the one that hindsight uses, none of its transfers was a mistake.
+pub proof fn foresight_pays(
+  next: Plan,
+  plan: Plan,
+  measured: Timings,
+  terms: Terms,
+  taken: Frozen<Forecast>,
+) {
+  require is_justified(next, plan, measured, terms), next.transfers_workers()
+  require terms.forecast == taken, taken.is_complete()
+  claim if hindsight(next, taken) returns outlook {
+    next.deal is some(deal) and deal.cost < deal.saving <= outlook
+  }
+
+  looking_back = Prospect {
+    forecast: taken,
+    first: next.interval,
+    sizes: next.before.sizes(),
+    measured: Trio { ocean: [], air: [], ice: [] },
+  }
+
+  prove every prospect: Prospect {
+    if prospect.forecast == taken and prospect.sizes == next.before.sizes() {
+      prospect.highest(next.interval, next.now.sizes())
+        == looking_back.highest(next.interval, next.now.sizes())
+    }
+  } by {
+    measurements_are_unused(prospect, looking_back, next.interval, next.now.sizes())
+  }
 }

@@ -6,7 +6,7 @@ import ./components { Component, Trio }
 import ./courses { Course, is_final }
 import ./crashes { Outages }
 import ./leaders { Terms }
-import ./ledgers { Entry, Ledger, Timings, are_justified, check_water, entries_pay }
+import ./ledgers { Entry, Ledger, Timings, are_justified, are_timings_of, check_water, entries_pay }
 import ./messages { Action }
 import ./networks { Links, Network, Traffic }
 import ./plans { Plan }
@@ -85,6 +85,12 @@ pub fn run(setup: Setup) -> Run {
     }
   }
 
+  // So are the timings.
+  claim if succeeds and setup.keeps_timings {
+    result.timings.size == setup.terms.world.intervals
+      and are_timings_of(setup.terms.world, result.timings)
+  }
+
   // No worker or row moves unless that's predicted to pay, by what the rows had just taken.
   claim if succeeds { are_justified(result.entries, setup.terms) }
 
@@ -98,6 +104,7 @@ pub fn run(setup: Setup) -> Run {
   var simulation = Simulation(setup)
   loop {
     invariant simulation.follows(setup.course())
+    invariant simulation.ledger.keeps_timings == setup.keeps_timings
 
     simulation.step()
     fields = simulation.cluster.fields() else continue
@@ -116,7 +123,7 @@ pub fn run(setup: Setup) -> Run {
 }
 
 fn Simulation.new(setup: Setup) -> Simulation {
-  claim result.follows(setup.course())
+  claim result.follows(setup.course()) and result.ledger.keeps_timings == setup.keeps_timings
 
   world = setup.terms.world
   plan = Frozen.of(Plan.first(world, setup.sizes))
