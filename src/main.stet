@@ -53,12 +53,15 @@ Options is cli.Cli {
 // `lines` are those of the forecast, if there's one.
 fn Options.setup(self, lines: Lines?) -> Setup {
   world = World { rows: @rows, columns: @columns, intervals: @intervals, thaw: @thaw }
+
+  // Only lending uses a forecast, and with large crews its grids take a while to work out.
+  wanted = if @policy is :lend or @compare { lines } else { none }
   Setup {
     terms: Terms {
       world,
       policy: @policy,
       prices: Prices { worker: @worker_cost, row: @row_cost },
-      forecast: lines.map(given => Frozen.of(Forecast(given, world, @ocean + @air + @ice))),
+      forecast: wanted.map(given => Frozen.of(Forecast(given, world, @ocean + @air + @ice))),
     },
     sizes: Trio { ocean: @ocean, air: @air, ice: @ice },
     links: Links { delay: @delay, loss: @loss, repeats: @repeats },
