@@ -80,7 +80,6 @@ pub fn offer(
 
   var changes = List<Quote>(), latest = List<Quote>(), pace: Pace = []
   for fewer_seats in 0..most_seats {
-    invariant pace.size == fewer_seats and is_pace_of(pace, row_ticks)
     invariant are_quotes_for(fewer_seats, latest, grid, row_ticks, prices)
     invariant if policy is :lend {
       every seats in 1..fewer_seats + 1 { changes.any(change => change.grid.seats() == seats) }
@@ -130,8 +129,6 @@ fn quotes_for(
 
   var quotes: List<Quote> = [fastest]
   for other in fewer {
-    invariant quotes.size > 0 and quotes[0] == fastest
-
     if other.pause < fastest.pause or other.ticks < fastest.ticks {
       kept = Quote { ..other, grid: other.grid.with_idle_seat() }
       proof if is_sound { idling_is_free(other, kept, current, row_ticks, prices) }

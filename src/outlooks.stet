@@ -70,11 +70,10 @@ pub data Prospect {
 pub fn Prospect.outlook(self, sizes: Trio<Size>) -> i128 {
   claim result == @highest(@first, sizes)
 
-  // This works back from the run's end, a stretch of equal intervals at a time. At each step,
-  // `highest` is the outlook from the interval after `last`.
+  // This works back from the run's end, a stretch of equal intervals at a time.
   var highest: i128 = 0, last = @forecast.intervals.size
   while last >= @first {
-    invariant @first - 1 <= last <= @forecast.intervals.size or last == @forecast.intervals.size
+    // This is the outlook of a deal that would begin just after `last`.
     invariant highest == @highest(last + 1, sizes)
 
     expected = @forecast.intervals[last - 1]

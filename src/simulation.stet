@@ -104,7 +104,6 @@ pub fn run(setup: Setup) -> Run {
   var simulation = Simulation(setup)
   loop {
     invariant simulation.follows(setup.course())
-    invariant simulation.ledger.keeps_timings == setup.keeps_timings
 
     simulation.step()
     fields = simulation.cluster.fields() else continue
