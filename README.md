@@ -36,7 +36,53 @@ finishes an interval until every component's has. The rest of the run, it's *del
 and crashes.
 
 The exit code is 0 for a finished run, 1 if the run broke one of the rules below, 2 for a bad option
-and 3 if the output couldn't be written. A closed pipe, as with `| head`, ends it quietly with 141.
+or forecast, and 3 if the output couldn't be written. A closed pipe, as with `| head`, ends it quietly
+with 141.
+
+If the system refuses it more memory, the run stops with 102, and says "The program ran out of
+memory" on standard error. The system may kill it instead, with no message, which a shell shows as
+137. Nothing is printed until a run is over, so either way there's no report.
+
+## Forecasts and reports
+
+This run buys workers for ice that's about to melt. `--report transfers` shows the mistakes, whose
+hindsight is below their cost:
+
+    RUN="--intervals 114 --thaw 40 --ocean 6 --air 6 --ice 6 --worker-cost 5000"
+    tmp/main $RUN --report transfers
+
+    interval,ocean,air,ice,cost,predicted,hindsight
+    2,7,6,5,5058,5424,395
+    21,7,4,7,10096,11562,5941
+    ...
+
+A first run can tell a second what's coming. The second makes none of those transfers, and takes
+49,847 ticks in place of 95,367:
+
+    tmp/main $RUN --report timings > timings.csv
+    tmp/main $RUN --forecast timings.csv
+
+**A forecast** has lines like `40,ice,9,4,4,8`: an interval (1 to 1,000,000), a component, and ticks
+(0 to 1,000,000,000) for each row, or one number for every row. A line holds from its interval until
+that component's next. Where none holds, rows are expected to cost what they were just measured to.
+Lines come in any order, and may end in CRLF. Blank ones are skipped, and those beyond the run's end
+are checked but unused. A malformed line, or a second for the same interval and component, is refused
+by its number.
+
+**A deal's outlook** compares each remaining interval's length with the present crew sizes and with
+the deal's, when every component is on its fastest grid for that interval's forecast. It's the highest
+that the running total of ticks saved reaches, since workers can be given back, and is at least 0.
+
+With a forecast, a transfer's predicted saving is the usual figure or its outlook, whichever is less.
+A deal that would leave a transferred worker without rows is passed over, and deals that only move
+rows are judged as usual. `--compare` uses the forecast for `lend`. Deals are still judged one at a
+time, so even a perfect forecast doesn't always make a run faster.
+
+**`--report`** chooses the whole output. Only `summary` goes with `--compare`.
+- `summary` is the default, and is described above.
+- `timings` is what each row took in each interval, as a forecast file.
+- `transfers` has a line for each deal that transferred workers: its first interval, the new crew
+  sizes, its cost, its predicted saving, and its outlook with this run's own timings as the forecast.
 
 ## How it works
 
@@ -52,27 +98,34 @@ separate nodes, which share nothing but messages. In each interval:
    time for an interval, and the pause to change over (src/deals.stet). Where a smaller crew's grid
    would move fewer rows, it also quotes that one, with its spare workers idle.
 5. The leader of the slowest component picks the quotes that save the most after their cost, if any
-   pay, and announces the next plan (src/plans.stet).
+   pay, and announces the next plan (src/plans.stet). With a forecast, it also works out each
+   promising transfer's outlook (src/outlooks.stet).
 
 A node saves what others may rely on before it tells them, and keeps asking for what it lacks.
 
-A run of 720 by 1,440 cells, 120 workers and 100 intervals takes about 10 seconds. The negotiation's
-time and memory grow with the square of the number of workers, and 5,000 take about 600 MB.
+A run of 720 by 1,440 cells, 120 workers and 100 intervals takes about 10 seconds, and about as long
+with its own timings as the forecast or with either report. The negotiation's time and memory grow
+with the square of the number of workers, and 5,000 take up to about 900 MB. An outlook takes a step
+for each change in the forecast that's still to come. So a forecast that changes in each of 20,000
+intervals, and refuses a transfer in each, makes a 3-second run take 40.
 
 ## What's proved, and what isn't
 
-**Proved of every run that finishes,** for any policy, crews, crashes and network (the claims on
-`run` in src/simulation.stet):
+**Proved of every run that finishes,** for any policy, forecast, crews, crashes and network (the
+claims on `run` in src/simulation.stet):
 - Every final cell, and each interval's exchanged totals, equal a formula that knows nothing of
-  workers or messages (src/undivided.stet). So neither redistribution nor a fault changes them.
-- Each interval's plan depends only on the world, the policy, the prices and the first crews. So
-  faults never change an allocation.
+  workers or messages (src/undivided.stet). So no redistribution, forecast or fault changes them.
+  The same goes for what each row took.
+- Each interval's plan depends only on the world, the policy, the prices, the forecast and the first
+  crews. So faults never change an allocation, or what the `timings` and `transfers` reports are
+  written from.
 - In each plan, each worker has exactly one seat, each component has a worker, and each row is in
   the task of exactly one worker. A worker only reports the task that the plan gives it.
 - No worker or row moves unless the predicted saving over the remaining intervals exceeds the cost.
   The saving comes from what each row really took in the interval before. The cost is the price of
   the workers that really change component and the rows that really change worker
-  (src/transfers.stet). A deal records just that saving and that cost.
+  (src/transfers.stet). A deal records just that saving and that cost, except that with a forecast
+  a transfer records its outlook if that's less. What it records still exceeds the cost.
 
 The proof goes node by node. src/courses.stet says what each plan and message has to be, and a node
 that has only heard such messages only sends such messages, whatever their order and whenever it
@@ -85,15 +138,22 @@ allocations, and not just those that the leaders would choose.
 - A component quotes for every size of crew under `lend`, for just its own under `reshape`, and for
   no change under `fixed`.
 - If any choice of the quotes pays, a deal is made. No other choice gains more, or gains as much
-  with fewer transfers (src/bargains.stet).
-- No worker rides along: a deal would gain less if a borrower took any of its quotes for one worker
-  fewer, and the lender kept that worker.
+  with fewer transfers (src/bargains.stet). With a forecast, that's among the choices that give each
+  transferred worker rows, and the deal is one of them.
+- Without a forecast, no worker rides along: a deal would gain less if a borrower took any of its
+  quotes for one worker fewer, and the lender kept that worker.
+- A forecast's line holds until its component's next, and an outlook is the highest running total
+  (src/running_totals.stet).
+- If a forecast covers every interval, and is the one that hindsight uses, a transfer's hindsight
+  exceeds its cost (src/reports.stet). That a run's printed timings read back as that forecast is
+  only tested.
 
 **Where the proofs stop:**
 - They don't say that a run finishes. One that hung, panicked or stopped at a check below would
   break no claim. Nor do they say that a worker is ever lent.
 - A deal is only the best of what was quoted. Another grid may be better, as NOTES.md explains.
-- They begin at a run's `Setup` and end at its `Run`, so they don't cover the options or the printing.
+- They begin at a run's `Setup` and end at its `Run`, so they don't cover the options, reading a
+  forecast file or the printing.
 - The formula shares the first fields, the temperatures, the rates of spread and drift, and the
   order of the ring with the code. A slip in one of those would be in both.
 
@@ -101,7 +161,8 @@ allocations, and not just those that the leaders would choose.
 - The final water is what the world began with. For a whole run, that's checked and not proved.
 - No interval starts early, and none is missing from the report.
 - No worker has two tasks in an interval, and every row has one owner.
-- Whatever moved was predicted to pay, and the deal gave the right saving and cost.
+- Whatever moved was predicted to pay, and the deal gave the right saving and cost. With a forecast,
+  a transfer's saving is only checked to be above its cost, and no more than the measured figure.
 - With `--compare`, all three policies give the same fields and exchanged totals.
 
 The proofs also rest on checks that the nodes make on every call, and that panic: no node skips an
@@ -111,8 +172,10 @@ interval, and a worker only adds up parcels for its own rows and for the interva
 - That a run finishes. Generated runs with crashes and lost, late and repeated messages have to end,
   as do runs under an adversarial network, and with each node crashed at each tick of a small run.
 - The physics that the formula shares with the code, against a plain model that shares nothing.
-- That the fastest grid for each size of crew is found, against an exhaustive search, and that every
-  transferred worker is given rows. What each policy does in a whole run is tested too.
+- That the fastest grid for each size of crew is found, for quotes and outlooks alike, against an
+  exhaustive search. Also that every transferred worker is given rows when there's no forecast, and
+  what each policy does in a whole run.
 - That the faults really happen: as often as asked and throughout a run, and that a crashed node is
   silent and loses all that it hadn't saved.
-- That each option reaches the run, the accounts of time, and the printed summary.
+- That each option reaches the run, which forecast files are refused, the accounts of time, and the
+  printed reports.
