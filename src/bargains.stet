@@ -14,9 +14,17 @@ spec fn Quote.keeps_one_more(self, other: Quote) -> Bool {
   @grid.seats() == other.grid.seats() + 1 and @ticks <= other.ticks and @pause <= other.pause
 }
 
-// Says that a quote was offered and, with a forecast, leaves no worker that joins without rows.
-pub spec fn Offer.is_eligible(self, quoted: Quote, prospect: Prospect?) -> Bool {
-  @includes(quoted) and (prospect is none or has_rows_from(quoted.grid, @stay.grid.seats()))
+// Says that a quote was offered, and is for the present crew unless a deal `may_transfer` workers.
+// With a forecast, it also leaves no worker that joins without rows.
+pub spec fn Offer.is_eligible(
+  self,
+  quoted: Quote,
+  prospect: Prospect?,
+  may_transfer: Bool,
+) -> Bool {
+  @includes(quoted)
+    and (may_transfer or quoted.grid.seats() == @stay.grid.seats())
+    and (prospect is none or has_rows_from(quoted.grid, @stay.grid.seats()))
 }
 
 spec fn has_rows_from(grid: Grid, first_seat: Size) -> Bool {
@@ -107,21 +115,36 @@ spec fn beats(
 }
 
 // Says that no eligible quotes make a better deal, or any that pays if there's none.
-pub spec fn is_best(offers: Trio<Offer>, best: Deal?, remaining: Int, prospect: Prospect?) -> Bool {
+pub spec fn is_best(
+  offers: Trio<Offer>,
+  best: Deal?,
+  remaining: Int,
+  prospect: Prospect?,
+  may_transfer: Bool,
+) -> Bool {
   every ocean: Quote, air: Quote, ice: Quote {
-    if offers.ocean.is_eligible(ocean, prospect)
-        and offers.air.is_eligible(air, prospect)
-        and offers.ice.is_eligible(ice, prospect) {
+    if offers.ocean.is_eligible(ocean, prospect, may_transfer)
+        and offers.air.is_eligible(air, prospect, may_transfer)
+        and offers.ice.is_eligible(ice, prospect, may_transfer) {
       not beats(offers, ocean, air, ice, remaining, prospect, best)
     }
   }
 }
 
-proof fn best_needs_every_transfer(offers: Trio<Offer>, deal: Deal, remaining: Size) {
+proof fn best_needs_every_transfer(
+  offers: Trio<Offer>,
+  deal: Deal,
+  remaining: Size,
+  may_transfer: Bool,
+) {
   require offers.ocean.can_keep_workers(),
     offers.air.can_keep_workers(),
     offers.ice.can_keep_workers()
-  require was_offered(offers, deal.quotes), is_best(offers, deal, remaining, none)
+  require is_best(offers, deal, remaining, none, may_transfer)
+  require every component: Component {
+    offers.at(component).is_eligible(deal.quotes.at(component), none, may_transfer)
+  }
+
   require seats_everyone(offers, deal.quotes.ocean, deal.quotes.air, deal.quotes.ice)
   claim needs_every_transfer(offers, deal, remaining)
 }

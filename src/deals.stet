@@ -141,11 +141,18 @@ fn quotes_for(
 
 fn Offer.quotes(self) -> List<Quote> { [@stay] + @changes }
 
-// An outlook only knows of crew sizes, so it could favor a worker that would have no rows for now.
-fn Offer.eligible_quotes(self, prospect: Prospect?) -> List<Quote> {
-  claim every quoted: Quote { result.has(quoted) == @is_eligible(quoted, prospect) }
+fn Offer.eligible_quotes(self, prospect: Prospect?, may_transfer: Bool) -> List<Quote> {
+  claim every quoted: Quote {
+    result.has(quoted) == @is_eligible(quoted, prospect, may_transfer)
+  }
 
   var quotes = @quotes()
+  if not may_transfer {
+    quotes.retain(quoted => quoted.grid.seats() == @stay.grid.seats())
+  }
+
+  // An outlook only knows of crew sizes, so it could favor a worker that would have no rows for
+  // now.
   if prospect is not none { quotes.retain(quoted => @employs_newcomers(quoted)) }
   quotes
 }
@@ -194,16 +201,22 @@ pub spec fn Offer.includes(self, quoted: Quote) -> Bool { quoted == @stay or @ch
 
 // Returns the deal that saves the most after its cost, or none if no deal pays. Of equally good
 // deals, it takes one that transfers the fewest workers. With a `prospect`, a deal that transfers
-// workers is predicted to save no more than its outlook.
-pub fn settle(offers: Trio<Offer>, remaining: Size, prospect: Prospect? = none) -> Deal? {
+// workers is predicted to save no more than its outlook. Unless it `may_transfer`, it only moves
+// rows.
+pub fn settle(
+  offers: Trio<Offer>,
+  remaining: Size,
+  prospect: Prospect? = none,
+  may_transfer: Bool = true,
+) -> Deal? {
   claim if result is some(deal) {
     was_offered(offers, deal.quotes) and pays(offers, deal, remaining, prospect)
   }
 
-  // With a forecast, every worker that's transferred is given rows.
+  // A crew only changes if it may. With a forecast, every worker that's transferred is given rows.
   claim if result is some(deal) {
     every component: Component {
-      offers.at(component).is_eligible(deal.quotes.at(component), prospect)
+      offers.at(component).is_eligible(deal.quotes.at(component), prospect, may_transfer)
     }
   }
 
@@ -216,7 +229,7 @@ pub fn settle(offers: Trio<Offer>, remaining: Size, prospect: Prospect? = none) 
 
   // No other choice of quotes is better, and no worker is transferred in vain. With a forecast, a
   // worker may be there for the outlook's sake.
-  claim is_best(offers, result, remaining, prospect)
+  claim is_best(offers, result, remaining, prospect, may_transfer)
   claim if result is some(deal)
       and prospect is none
       and every component: Component { offers.at(component).can_keep_workers() } {
@@ -226,9 +239,9 @@ pub fn settle(offers: Trio<Offer>, remaining: Size, prospect: Prospect? = none) 
   sizes = trio(component => offers.at(component).stay.grid.seats())
   workers = sizes.ocean + sizes.air + sizes.ice
   current_ticks = offers.at(slowest(offers)).stay.ticks
-  ocean_quotes = offers.ocean.eligible_quotes(prospect)
-  air_quotes = offers.air.eligible_quotes(prospect)
-  ice_quotes = offers.ice.eligible_quotes(prospect)
+  ocean_quotes = offers.ocean.eligible_quotes(prospect, may_transfer)
+  air_quotes = offers.air.eligible_quotes(prospect, may_transfer)
+  ice_quotes = offers.ice.eligible_quotes(prospect, may_transfer)
   ice_by_seats = ice_quotes.group_by(ice => ice.grid.seats())
 
   var best: Deal? = none, best_gain = 0, best_transfers = 0
@@ -318,7 +331,7 @@ pub fn settle(offers: Trio<Offer>, remaining: Size, prospect: Prospect? = none) 
   proof if best is some(deal)
       and prospect is none
       and every component: Component { offers.at(component).can_keep_workers() } {
-    best_needs_every_transfer(offers, deal, remaining)
+    best_needs_every_transfer(offers, deal, remaining, may_transfer)
   }
 
   best

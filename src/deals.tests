@@ -63,6 +63,21 @@ test "no worker is lent where moving rows does as well" {
   expect deal.quotes.ice.grid.cuts == [0, 1, 4]
 }
 
+test "if workers can't be transferred, rows still move, though a transfer would gain more" {
+  even: List<Ticks> = [1, 1, 1, 1]
+  offers = Trio {
+    ocean: offer(balance(even, 2), even, 5, :lend, free),
+    air: offer(balance(even, 1), even, 5, :lend, free),
+    ice: offer(balance(even, 2), [20, 10, 10, 1], 5, :lend, free),
+  }
+
+  expect settle(offers, 1)?.sizes() == Trio { ocean: 1, air: 1, ice: 3 }
+
+  deal = settle(offers, 1, may_transfer: false) else panic("no deal")
+  expect deal.sizes() == Trio { ocean: 2, air: 1, ice: 2 }
+  expect deal.quotes.ice.grid.cuts == [0, 1, 4] and deal.saving == 9
+}
+
 type Few = Int where 1 <= it <= 3
 
 test "no other deal gains more" (

@@ -8,12 +8,18 @@ import ./deals { Policy, Prices, offer, slowest }
 import ./grids { Block }
 import ./messages { Action, Bid, Report, ToLeader }
 import ./outlooks { Forecast }
-import ./plans { Plan, Task }
+import ./plans { Cooldown, Plan, Task }
 import ./rosters { WorkerId, one_post }
 import ./routes { are_measured, are_right }
 
 // What all three leaders are told before the run.
-pub data Terms { world: World, policy: Policy, prices: Prices, forecast: Frozen<Forecast>? = none }
+pub data Terms {
+  world: World,
+  policy: Policy,
+  prices: Prices,
+  forecast: Frozen<Forecast>? = none,
+  cooldown: Cooldown = 0,
+}
 
 pub type Leader { component: Component, terms: Terms, saved: Saved, memory: Memory = Memory {} }
 
@@ -200,7 +206,7 @@ fn Leader.settle(edit self) -> List<Action> {
   offers = Trio { ocean: ocean.offer, air: air.offer, ice: ice.offer }
   if slowest(offers) != @component { return [] }
 
-  next = @saved.plan.next(offers, @terms.world.intervals, @terms.forecast)
+  next = @saved.plan.next(offers, @terms.world.intervals, @terms.forecast, @terms.cooldown)
   prove every course: Course {
     if @follows(course, @component) { course.has_plan(next) }
   } by {

@@ -40,12 +40,17 @@ pub proof fn one_owner(allocation: Allocation, component: Component, row: Size, 
   one_post(allocation.roster, allocation.owner(component, row), component, seat)
 }
 
+// The ticks that have to pass from the start of one transfer's first interval to that of the
+// next's.
+pub type Cooldown = Int where 0 <= it <= 1_000_000_000
+
 // The rows start the interval with their owners in `before`, and are computed by those in `now`.
 pub type Plan {
   pub readonly interval: Size,
   pub readonly before: Allocation,
   pub readonly now: Allocation,
   pub readonly deal: Deal?,
+  pub readonly cooldown_left: Cooldown,  // as the interval starts
 }
 
 // Says that this is a plan for the world's rows, with the same workers before and after.
@@ -59,11 +64,11 @@ pub spec fn Plan.covers(self, world: World) -> Bool {
 // Nothing has been measured yet, so all rows count the same.
 pub fn Plan.first(world: World, sizes: Trio<CrewSize>) -> Plan {
   claim result.interval == 1 and result.covers(world) and result.before == result.now
-  claim result.now.roster.sizes() == sizes and result.deal is none
+  claim result.now.roster.sizes() == sizes and result.deal is none and result.cooldown_left == 0
 
   grids = trio(component => balance(List.filled(world.rows, 1), sizes.at(component)))
   now = Allocation { roster: Roster(sizes), grids }
-  Plan { interval: 1, before: now, now, deal: none }
+  Plan { interval: 1, before: now, now, deal: none, cooldown_left: 0 }
 }
 
 // `offers` are the ones that the components made after this plan's interval.
@@ -72,6 +77,7 @@ pub fn Plan.next(
   offers: Trio<Offer>,
   intervals: Positive,
   forecast: Frozen<Forecast>? = none,
+  cooldown: Cooldown = 0,
 ) -> Plan {
   require @interval < intervals
   claim result.interval == @interval + 1 and result.before == @now
@@ -88,9 +94,18 @@ pub fn Plan.next(
       and result.now.grids == trio(component => deal.quotes.at(component).grid)
   }
 
-  deal = settle(offers, intervals - @interval, @prospect(offers, forecast))
+  left = max(@cooldown_left - @busy_ticks(offers), 0)
+  deal = settle(offers, intervals - @interval, @prospect(offers, forecast), may_transfer: left == 0)
   now = if deal is some(agreed) { @now.after(agreed) } else { @now }
-  Plan { interval: @interval + 1, before: @now, now, deal }
+  cooldown_left = if now.sizes() == @now.sizes() { left } else { cooldown }
+  Plan { interval: @interval + 1, before: @now, now, deal, cooldown_left }
+}
+
+// Returns how long this plan's interval took, apart from messages and crashes. A cooldown can't go
+// by the clock, because faults would then change the allocations.
+fn Plan.busy_ticks(self, offers: Trio<Offer>) -> Int {
+  ticks = trio(component => @pause(component) + offers.at(component).stay.ticks)
+  max(ticks.ocean, max(ticks.air, ticks.ice))
 }
 
 // Returns how the rest of the run looks after this plan's interval, if there's a forecast.

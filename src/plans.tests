@@ -28,6 +28,26 @@ test "the interval that has just ended doesn't count toward the saving" {
   expect next.deal is none and next.now == first.now
 }
 
+// Returns the plan after an interval in which each row of the `slow` component took 10 ticks.
+fn Plan.after_slow(self, slow: Component, cooldown: Cooldown) -> Plan {
+  offers = trio(component => {
+    ticks: Ticks = if component == slow { 10 } else { 1 }
+    prices = Prices { worker: 92, row: 2 }
+    offer(@now.grids.at(component), List.filled(4, ticks), 4, :lend, prices)
+  })
+
+  @next(offers, 99, cooldown: cooldown)
+}
+
+test "exactly the cooldown is enough, counting regridding and computing that overlap only once" {
+  (cooldown, is_enough) = each((0, true), (98, true), (99, false), (1_000_000_000, false))
+  lent = Plan.first(world, Trio { ocean: 2, air: 1, ice: 1 }).after_slow(:ice, cooldown)
+  expect lent.now.sizes() == Trio { ocean: 1, air: 1, ice: 2 }
+
+  // The ice regrids for 96 ticks and computes for 2, and meanwhile the others take 44 at most.
+  expect lent.after_slow(each(:ocean, :air), cooldown).transfers_workers() == is_enough
+}
+
 type Few = Int where 1 <= it <= 6
 type Cheap = Int where 0 <= it <= 20
 

@@ -1,12 +1,12 @@
 import ./climate { World }
 import ./components { trio }
 import ./crashes { Crash }
-import ./deals { Policy, Prices }
+import ./deals { Policy, Prices, offer, settle }
 import ./foresight
 import ./model
 import ./networks { Percent }
 import ./outlooks { Forecast, Lines }
-import ./plans { Allocation }
+import ./plans { Allocation, Cooldown }
 
 fn calm(world: World, sizes: Trio<CrewSize>, policy: Policy, prices: Prices) -> Setup {
   Setup { terms: Terms { world, policy, prices }, sizes, links: Links { delay: 1 }, seed: 0 }
@@ -176,6 +176,73 @@ test "a wrong forecast under faults changes no cell or total, and allows no unpa
   expect rough.outcome() == model.run(world.rows, 2, 14, world.thaw)
   expect rough.plans() == run(setup).plans()
   rough.audit(setup.terms, lines)
+}
+
+fn Setup.with_cooldown(self, cooldown: Cooldown) -> Setup {
+  Setup { ..self, terms: Terms { ..@terms, cooldown } }
+}
+
+// Holds each deal to the one that `reshape` would make during a cooldown, or `lend` outside one,
+// by the model's costs. Returns the ticks from each transfer to the next.
+fn Run.audit_cooldown(self, terms: Terms) -> List<Int> {
+  world = terms.world
+  costs = model.costs(world.rows, world.columns, world.intervals, world.thaw)
+  var now = 0, transferred_at: Int? = none, gaps = List<Int>()
+  for done in 1..world.intervals {
+    (last, plan, measured) = (@entries[done - 1].plan, @entries[done].plan, costs[done - 1])
+    busy = Component.all.map(
+      component => price_of_moves(last, component, terms)
+        + slowest_worker(last.now, component, measured)
+    )
+    now += busy.max() else panic("there are components")
+
+    is_cooling = transferred_at is some(then) and now - then < terms.cooldown
+    offers = trio(
+      component => offer(
+        last.now.grids.at(component),
+        measured[Int(component)].map(ticks => Ticks(ticks)),
+        last.now.roster.workers,
+        if is_cooling { :reshape } else { :lend },
+        terms.prices,
+      )
+    )
+
+    expect plan.deal
+      == settle(offers, world.intervals - done, last.prospect(offers, terms.forecast))
+    if plan.now.roster == plan.before.roster { continue }
+    if transferred_at is some(then) { gaps.push(now - then) }
+    transferred_at = now
+  }
+
+  gaps
+}
+
+test "under any faults, a run only reshapes during a cooldown, and lends as usual outside one" (
+  rows: Few,
+  thaw: Several,
+  sizes: Trio<Few>,
+  price: Several,
+  cooldown: u8,
+  has_forecast: Bool,
+  seed: u32,
+) {
+  plain = small_ice_age(rows, thaw, sizes, price).with_cooldown(cooldown)
+  world = plain.terms.world
+  lines: Lines? = if has_forecast { Map.of_pairs([((12, :ice), [4])]) } else { none }
+  setup = if lines is some(given) { plain.with_forecast(given) } else { plain }
+  rough = run(setup.with_faults(seed))
+  expect rough.outcome() == model.run(world.rows, 2, 14, world.thaw)
+  expect rough.plans() == run(setup).plans()
+  expect rough.audit_cooldown(setup.terms).all(gap => gap >= cooldown)
+  rough.audit(setup.terms, lines)
+}
+
+test "a cooldown ends on its tick, whatever rows have moved or time has been lost meanwhile" {
+  // The first transfer is in interval 2, and only rows move in 7, 8 and 9. The next is in 10 or 11.
+  (cooldown, first_gap) = each((2918, 2918), (2919, 3368))
+  setup = calm(ice_age, usual_crews, :lend, usual_prices).with_cooldown(cooldown)
+  gaps = run(each(setup, setup.with_faults(1))).audit_cooldown(setup.terms)
+  expect gaps[0] == first_gap and gaps.all(gap => gap >= cooldown)
 }
 
 test "every saving is predicted from what the rows really took in the interval before" {
