@@ -10,6 +10,7 @@ import ./forecast_files
 import ./leaders { Terms }
 import ./networks { Links, LossPercent, Percent }
 import ./outlooks { Forecast, Lines }
+import ./plans { Cooldown }
 import ./reports
 import ./simulation { Setup }
 import ./summary
@@ -28,6 +29,7 @@ data Options {
   policy: Policy = :lend,     // what may change between intervals
   worker_cost: Amount = 100,  // ticks to transfer a worker
   row_cost: Amount = 2,       // ticks to give a row a new owner
+  cooldown: Cooldown = 0,     // the fewest ticks of work from one transfer to the next
   delay: Positive = 3,        // the most ticks that a message takes
   loss: LossPercent = 0,      // percent of messages that are lost
   repeats: Percent = 0,       // percent of messages that arrive twice
@@ -45,6 +47,7 @@ data Options {
 
 Options is cli.Cli {
   policy as "--policy",
+  cooldown as "--cooldown TICKS",
   crash as "--crash NODE@TICK",
   forecast as "--forecast FILE",
   report as "--report"
@@ -62,6 +65,7 @@ fn Options.setup(self, lines: Lines?) -> Setup {
       policy: @policy,
       prices: Prices { worker: @worker_cost, row: @row_cost },
       forecast: wanted.map(given => Frozen.of(Forecast(given, world, @ocean + @air + @ice))),
+      cooldown: @cooldown,
     },
     sizes: Trio { ocean: @ocean, air: @air, ice: @ice },
     links: Links { delay: @delay, loss: @loss, repeats: @repeats },

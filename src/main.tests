@@ -36,7 +36,7 @@ test "faults change the timing but not the fields, and a seed repeats a run" wit
 // No two options have the same value here, and none has its default.
 const every_option = "--rows 9 --columns 5 --intervals 14 --thaw 11 --ocean 4 --air 3 --ice 1"
   + " --worker-cost 6 --row-cost 0 --delay 7 --loss 25 --repeats 15 --crash air@30 --crash w2@45"
-  + " --crash-rate 10 --downtime 60 --seed 8"
+  + " --crash-rate 10 --downtime 60 --seed 8 --cooldown 400"
 
 test "every option reaches the run that's printed" with scenarios {
   policy = each(Policy.all)
@@ -45,6 +45,7 @@ test "every option reaches the run that's printed" with scenarios {
       world: World { rows: 9, columns: 5, intervals: 14, thaw: 11 },
       policy,
       prices: Prices { worker: 6, row: 0 },
+      cooldown: 400,
     },
     sizes: Trio { ocean: 4, air: 3, ice: 1 },
     links: Links { delay: 7, loss: 25, repeats: 15 },
@@ -344,5 +345,102 @@ test "with its own timings as the forecast, every transfer's hindsight exceeds i
         line.split(',').filter_map(field => field.to_int()) else panic("a line has seven numbers")
       expect cost < predicted <= hindsight
     }
+  })
+}
+
+test "a cooldown spaces the transfers out, whatever the faults or delays" with scenarios {
+  rough = each("", faults, "--delay 500", "--crash w5@1000 --downtime 9000")
+  with_tool(() => {
+    expect run_command("--cooldown 2500 --report transfers {rough}") == transfers([
+      "2,5,4,3,154,1872,20907", "10,4,4,4,154,1085,10525", "16,4,3,5,168,3575,4922",
+      "21,3,3,6,146,1240,3857", "25,3,2,7,144,1264,2024", "30,2,2,8,140,418,1880",
+    ])
+  })
+}
+
+test "giving workers back waits for the cooldown too, and then moves several at once"
+    with scenarios {
+  with_tool(() => {
+    expect run_command("--intervals 50 --thaw 25 --cooldown 2500 --report transfers") == transfers([
+      "2,5,4,3,154,2352,8138", "10,4,4,4,154,1435,2862", "16,4,3,5,168,5005,1395",
+      "21,3,3,6,146,1860,508", "25,3,2,7,144,2054,0", "30,5,4,3,552,5040,5040",
+    ])
+  })
+}
+
+test "a transfer's regridding counts toward its cooldown" with scenarios {
+  with_tool(() => {
+    expect run_command("--worker-cost 1500 --cooldown 4000 --report transfers") == transfers([
+      "2,5,4,3,1554,1872,20907", "12,4,4,4,1550,2755,10384", "17,4,3,5,1570,3696,4768",
+      "22,3,3,6,1546,1824,3761",
+    ])
+  })
+}
+
+test "a transfer has to satisfy both a cooldown and a forecast" with scenarios {
+  with_tool(() => {
+    expect run_with_forecast("--cooldown 1500 --report transfers", "30,ice,12\n") == transfers([
+      "2,5,4,3,154,1344,20907", "11,4,4,4,152,912,10477", "15,4,3,5,166,1545,5065",
+      "21,3,3,6,146,558,3857", "24,3,2,7,160,204,2079",
+    ])
+  })
+}
+
+test "the longest cooldown still allows the first transfer" with scenarios {
+  with_tool(() => {
+    expect run_command("--cooldown 1000000000 --report transfers")
+      == transfers(["2,5,4,3,154,1872,20907"])
+  })
+}
+
+test "a cooldown of 0 is the default, and holds nothing back" with scenarios {
+  arguments = "--intervals 50 --thaw 25"
+  with_tool(() => {
+    expect run_command("{arguments} --cooldown 0") == run_command(arguments)
+    expect run_command("{arguments} --cooldown 0 --report transfers") == transfers([
+      "2,5,4,3,154,2352,8138", "10,4,4,4,154,1435,2862", "13,4,3,5,166,456,1700",
+      "20,3,3,6,146,372,570", "23,3,2,7,180,1260,89", "26,4,3,5,318,3200,4500",
+      "27,4,4,4,152,576,288", "28,5,4,3,152,1104,1104",
+    ])
+  })
+}
+
+test "a cooldown changes nothing for the policies that don't lend" with scenarios {
+  arguments = "--rows 9 --intervals 14 --policy {each(:reshape, Policy.fixed)}"
+  with_tool(() => {
+    expect run_command("{arguments} --cooldown 1000000000") == run_command(arguments)
+  })
+}
+
+test "a comparison lends with the cooldown, whichever policy was asked for" with scenarios {
+  policy = each(Policy.all)
+  with_tool(() => {
+    expect run_command("--cooldown 2500").stdout.contains("Elapsed: 25825 ticks")
+    expect run_command("--cooldown 2500 --policy {policy} --compare").stdout.contains("""
+      lend            4931       8266        105    25825
+      reshape        56954      56936          0    68842
+      fixed          56954      56936          0    68842
+      """)
+  })
+}
+
+test "a cooldown that's out of range is refused" with scenarios {
+  ticks = each("1000000001", "-1")
+  with_tool(() => {
+    expect run_command("--cooldown {ticks}") == refusal("--cooldown must be 0 to 1000000000")
+  })
+}
+
+test "a cooldown has to be a whole number" with scenarios {
+  ticks = each("", "soon", "1.5", "99999999999999999999")
+  with_tool(() => {
+    result = run_command("--cooldown {ticks}")
+    expect result.exit_code == 2 and result.stdout == "" and result.stderr.contains("--cooldown")
+  })
+}
+
+test "the help lists the cooldown" with scenarios {
+  with_tool(() => {
+    expect run_command("--help").stdout.contains("--cooldown TICKS")
   })
 }
