@@ -9,7 +9,7 @@ import ./courses { Course, all_measured, plans_pay }
 import ./deals { Prices }
 import ./leaders { Terms }
 import ./messages { Message, Report }
-import ./plans { Plan, Task, one_owner }
+import ./plans { Cooldown, Plan, Task, one_owner }
 import ./rosters { WorkerId }
 import ./routes { imports }
 import ./transfers { is_justified }
@@ -22,6 +22,7 @@ pub table Breach  | message: LogLine {
   cut_short       | "the run ended before its last interval had"
   unpaid_move     | "a worker or a row moved when the predicted saving didn't exceed the cost"
   misquoted       | "a deal's saving or cost didn't match what was measured and what moved"
+  too_soon        | "workers were transferred during a cooldown"
   water_changed   | "water was made or lost"
   climate_changed | "redistribution changed a cell or an exchanged total"
 }
@@ -41,9 +42,11 @@ pub type Timings = Trio<List<Ticks>>
 pub type Ledger {
   world: World,
   prices: Prices,
+  cooldown: Cooldown,
   has_forecast: Bool,
   pub readonly keeps_timings: Bool,
   plan: Frozen<Plan>,
+  transferred_at: Ticks? = none,             // when the last transfer's first interval began
   reports: Map<WorkerId, Timed> = Map(),     // for the plan's interval
   earlier: Map<WorkerId, Timed> = Map(),     // for the one before it
   pub readonly entries: List<Entry> = [],    // for the intervals that have ended
@@ -97,8 +100,9 @@ pub fn Ledger.new(
   first_plan: Frozen<Plan>,
   has_forecast: Bool = false,
   keeps_timings: Bool = false,
+  cooldown: Cooldown = 0,
 ) -> Ledger {
-  Ledger { world, prices, has_forecast, keeps_timings, plan: first_plan }
+  Ledger { world, prices, cooldown, has_forecast, keeps_timings, plan: first_plan }
 }
 
 // Returns the latest interval that has begun.
@@ -112,12 +116,19 @@ pub fn Ledger.observe(edit self, now: Ticks, message: Message) {
   match message {
     :to_worker(_, :order(plan)) if plan.interval > @interval() => {
       if plan.interval != @entries.size + 1 { fail Breach.out_of_step }
+      if plan.transfers_workers() { @note_transfer(now) }
       @plan = plan
       @earlier = replace(edit @reports, Map())
     }
     :to_leader(_, :report(report)) if report.interval >= @interval() => @record(now, report)
     else => {}
   }
+}
+
+// This goes by the run's clock, and not by the leaders' count.
+fn Ledger.note_transfer(edit self, now: Ticks) {
+  if @transferred_at is some(last) and now - last < @cooldown { fail Breach.too_soon }
+  @transferred_at = now
 }
 
 fn Ledger.record(edit self, now: Ticks, report: Frozen<Report>) {

@@ -135,6 +135,7 @@ fn Simulation.new(setup: Setup) -> Simulation {
       plan,
       setup.terms.forecast is not none,
       setup.keeps_timings,
+      setup.terms.cooldown,
     ),
     outages: setup.outages,
     crash_rng: random.stream(setup.seed, 1),

@@ -245,6 +245,30 @@ test "a cooldown ends on its tick, whatever rows have moved or time has been los
   expect gaps[0] == first_gap and gaps.all(gap => gap >= cooldown)
 }
 
+test "leaders that ignore the cooldown are caught by the run's clock, to the tick" {
+  setup = calm(ice_age, usual_crews, :lend, usual_prices)
+  var starts = List<Ticks>()
+  watch(setup, (before, _, after) => if after.ledger.interval() > before.ledger.interval() {
+    starts.push(after.now)
+  })
+
+  transfers = run(setup)
+    .plans()
+    .filter(plan => plan.transfers_workers())
+    .map(plan => starts[plan.interval - 2])
+  shortest = List.filled_by(transfers.size - 1, at => transfers[at + 1] - transfers[at]).min()
+    else panic("there are transfers")
+  expect run_unheeded(setup, shortest) succeeds
+  expect run_unheeded(setup, shortest + 1) fails :too_soon
+}
+
+// Runs a setup with a cooldown that the leaders aren't told of.
+fn run_unheeded(setup: Setup, cooldown: Cooldown) {
+  var simulation = Simulation(setup.with_cooldown(cooldown))
+  simulation.cluster = Simulation(setup).cluster
+  while simulation.cluster.fields() is none { simulation.step() }
+}
+
 test "every saving is predicted from what the rows really took in the interval before" {
   prices = each(usual_prices, Prices { worker: 0, row: 0 }, Prices { worker: 3, row: 20 })
   setup = calm(ice_age, usual_crews, each(:lend, :reshape), prices)

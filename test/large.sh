@@ -11,6 +11,9 @@ run() {
 run --rows 360 --columns 720 --intervals 30 --ocean 60 --air 40 --ice 20 --loss 10 --crash-rate 2 --compare
 grep -q 'from ocean to ice' out
 
+run --rows 360 --columns 72 --intervals 100 --ocean 60 --air 40 --ice 20 --loss 10 --crash-rate 2 --cooldown 20000 --compare
+test "$(grep -c ' from ' out)" -gt 1
+
 run --rows 1000000 --columns 1 --intervals 2
 run --rows 1 --columns 1000000 --intervals 2
 run --rows 4 --columns 1 --intervals 50000 --ocean 1 --air 1 --ice 1
