@@ -1,7 +1,7 @@
 // What everyone does in an interval, and how a deal turns one interval's plan into the next.
 import ./climate { Positive, World }
 import ./components { Component, Trio, trio }
-import ./deals { Deal, Offer, pays, settle, was_offered }
+import ./deals { Deal, Offer, is_best, pays, settle, was_offered }
 import ./grids { Block, Grid, balance }
 import ./outlooks { Forecast, Prospect }
 import ./rosters { CrewSize, Roster, WorkerId, keeps_seats, one_post }
@@ -94,11 +94,35 @@ pub fn Plan.next(
       and result.now.grids == trio(component => deal.quotes.at(component).grid)
   }
 
+  // A cooldown holds transfers back until it's over, and holds nothing else back.
+  claim if every component: Component {
+    offers.at(component).stay.grid == @now.grids.at(component)
+  } {
+    result.cools_after(self, @busy_ticks(offers), cooldown)
+  }
+
+  claim is_best(
+    offers,
+    result.deal,
+    intervals - @interval,
+    @prospect(offers, forecast),
+    @cooldown_left <= @busy_ticks(offers),
+  )
+
   left = max(@cooldown_left - @busy_ticks(offers), 0)
   deal = settle(offers, intervals - @interval, @prospect(offers, forecast), may_transfer: left == 0)
   now = if deal is some(agreed) { @now.after(agreed) } else { @now }
   cooldown_left = if now.sizes() == @now.sizes() { left } else { cooldown }
   Plan { interval: @interval + 1, before: @now, now, deal, cooldown_left }
+}
+
+// Says that this plan keeps the cooldown, if the `last` one's interval took `ticks`.
+pub spec fn Plan.cools_after(self, last: Plan, ticks: Int, cooldown: Cooldown) -> Bool {
+  if @transfers_workers() {
+    ticks >= last.cooldown_left and @cooldown_left == cooldown
+  } else {
+    @cooldown_left == max(last.cooldown_left - ticks, 0)
+  }
 }
 
 // Returns how long this plan's interval took, apart from messages and crashes. A cooldown can't go

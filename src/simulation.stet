@@ -3,6 +3,7 @@ import random
 import ./climate { Row, Ticks }
 import ./clusters { Cluster, Event, Node }
 import ./components { Component, Trio }
+import ./cooldowns { are_spaced, count_down, entries_cool }
 import ./courses { Course, is_final }
 import ./crashes { Outages }
 import ./leaders { Terms }
@@ -94,6 +95,12 @@ pub fn run(setup: Setup) -> Run {
   // No worker or row moves unless that's predicted to pay, by what the rows had just taken.
   claim if succeeds { are_justified(result.entries, setup.terms) }
 
+  // Transfers are never less than the cooldown apart, and no cooldown lasts longer than that.
+  claim if succeeds {
+    are_spaced(result.entries, setup.terms.world, setup.terms.cooldown)
+      and count_down(result.entries, setup.terms.world, setup.terms.cooldown)
+  }
+
   // No run is reported unless its water has been checked.
   claim if succeeds {
     any check_water(world, fields) returned water {
@@ -109,6 +116,7 @@ pub fn run(setup: Setup) -> Run {
     fields = simulation.cluster.fields() else continue
     simulation.ledger.check_complete()
     proof entries_pay(setup.course(), simulation.ledger)
+    proof entries_cool(setup.course(), simulation.ledger.entries)
     return Run {
       entries: simulation.ledger.entries,
       timings: simulation.ledger.timings,

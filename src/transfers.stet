@@ -82,7 +82,7 @@ pub spec fn interval_ticks(allocation: Allocation, measured: Trio<List<Ticks>>) 
   )
 }
 
-spec fn slowest_block(grid: Grid, row_ticks: [Ticks]) -> Int {
+pub spec fn slowest_block(grid: Grid, row_ticks: [Ticks]) -> Int {
   grid.slowest_of(row_ticks, grid.seats())
 }
 
