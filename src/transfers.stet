@@ -216,6 +216,7 @@ proof fn quote_is_true(
     prove was.rows() == grid.rows()
     prove deal.quotes.at(component).is_true(was, row_ticks, terms.prices)
     quote_is_price(plan.now, next.now, component, terms.prices)
+    prove deal.quotes.at(component).pause == price(plan.now, next.now, component, terms.prices)
   } else {
     prove handed_over(plan.now, next.now, component) == 0
     new_seats_are_new_workers(
