@@ -10,6 +10,7 @@ command prints the allocations, the waiting time and the final integer fields.
     stet build
     tmp/main --compare                      # 12 workers, 40 intervals, a growing ice sheet
     tmp/main --intervals 70 --thaw 45       # the ice melts, and gives workers back
+    tmp/main --cooldown 2500                # at least 2,500 ticks between transfers
     tmp/main --loss 20 --repeats 10 --crash-rate 5 --seed 7
     tmp/main --crash ice@500 --crash w5@390 --downtime 1000
     tmp/main --help
@@ -42,6 +43,27 @@ with 141.
 If the system refuses it more memory, the run stops with 102, and says "The program ran out of
 memory" on standard error. The system may kill it instead, with no message, which a shell shows as
 137. Nothing is printed until a run is over, so either way there's no report.
+
+## Cooldowns
+
+With `--cooldown TICKS` (0 to 1,000,000,000, and 0 by default), all three crews stay as they are for
+at least that long after a deal that transfers workers, or gives them back. It's counted from the
+start of that deal's first interval, before its regridding, to the start of the next transfer's.
+Exactly that many ticks is enough, and a run's first transfer is never held back.
+
+**Only regridding and computing count,** by the component that took longest over them in each
+interval. Time lost to messages and crashes doesn't, so that faults can't change an allocation. On
+the run's clock, transfers are therefore further apart than the cooldown.
+
+During a cooldown, the best deal that only moves rows is still taken if it pays, and doesn't start
+the cooldown again. Afterwards, deals are chosen as usual from the latest measurements, and may move
+several workers at once. `--compare` uses the cooldown for `lend`, and it changes nothing for the
+other policies.
+
+Savings, outlooks and hindsight don't allow for a cooldown, so a long one can leave workers where
+they're no longer needed. The large run under "How it works" transfers workers in 47 intervals. With
+`--cooldown 1000000` it does in 17, and takes 2% more ticks. With the longest cooldown it does once,
+and takes three times as many.
 
 ## Forecasts and reports
 
@@ -99,7 +121,8 @@ separate nodes, which share nothing but messages. In each interval:
    would move fewer rows, it also quotes that one, with its spare workers idle.
 5. The leader of the slowest component picks the quotes that save the most after their cost, if any
    pay, and announces the next plan (src/plans.stet). With a forecast, it also works out each
-   promising transfer's outlook (src/outlooks.stet).
+   promising transfer's outlook (src/outlooks.stet). The plan carries what's left of any cooldown,
+   and until that's over, only quotes for the present crews are picked.
 
 A node saves what others may rely on before it tells them, and keeps asking for what it lacks.
 
@@ -111,14 +134,14 @@ intervals, and refuses a transfer in each, makes a 3-second run take 40.
 
 ## What's proved, and what isn't
 
-**Proved of every run that finishes,** for any policy, forecast, crews, crashes and network (the
-claims on `run` in src/simulation.stet):
+**Proved of every run that finishes,** for any policy, forecast, cooldown, crews, crashes and network
+(the claims on `run` in src/simulation.stet):
 - Every final cell, and each interval's exchanged totals, equal a formula that knows nothing of
   workers or messages (src/undivided.stet). So no redistribution, forecast or fault changes them.
   The same goes for what each row took.
-- Each interval's plan depends only on the world, the policy, the prices, the forecast and the first
-  crews. So faults never change an allocation, or what the `timings` and `transfers` reports are
-  written from.
+- Each interval's plan depends only on the world, the policy, the prices, the forecast, the cooldown
+  and the first crews. So faults never change an allocation, or what the `timings` and `transfers`
+  reports are written from.
 - In each plan, each worker has exactly one seat, each component has a worker, and each row is in
   the task of exactly one worker. A worker only reports the task that the plan gives it.
 - No worker or row moves unless the predicted saving over the remaining intervals exceeds the cost.
@@ -126,6 +149,8 @@ claims on `run` in src/simulation.stet):
   the workers that really change component and the rows that really change worker
   (src/transfers.stet). A deal records just that saving and that cost, except that with a forecast
   a transfer records its outlook if that's less. What it records still exceeds the cost.
+- Between any two transfers, the regridding and computing add up to at least the cooldown. Only a
+  transfer starts a cooldown, and it's over as soon as they do (src/cooldowns.stet).
 
 The proof goes node by node. src/courses.stet says what each plan and message has to be, and a node
 that has only heard such messages only sends such messages, whatever their order and whenever it
@@ -139,7 +164,8 @@ allocations, and not just those that the leaders would choose.
   no change under `fixed`.
 - If any choice of the quotes pays, a deal is made. No other choice gains more, or gains as much
   with fewer transfers (src/bargains.stet). With a forecast, that's among the choices that give each
-  transferred worker rows, and the deal is one of them.
+  transferred worker rows, and the deal is one of them. During a cooldown, and only then, it's among
+  those that keep the crews as they are.
 - Without a forecast, no worker rides along: a deal would gain less if a borrower took any of its
   quotes for one worker fewer, and the lender kept that worker.
 - A forecast's line holds until its component's next, and an outlook is the highest running total
@@ -163,6 +189,7 @@ allocations, and not just those that the leaders would choose.
 - No worker has two tasks in an interval, and every row has one owner.
 - Whatever moved was predicted to pay, and the deal gave the right saving and cost. With a forecast,
   a transfer's saving is only checked to be above its cost, and no more than the measured figure.
+- Transfers are at least the cooldown apart on the run's clock. That's checked and not proved.
 - With `--compare`, all three policies give the same fields and exchanged totals.
 
 The proofs also rest on checks that the nodes make on every call, and that panic: no node skips an
