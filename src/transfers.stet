@@ -213,15 +213,8 @@ proof fn quote_is_true(
   if next.deal is some(deal) {
     prove offers.at(component).includes(deal.quotes.at(component))
     prove deal.quotes.at(component).grid == grid
-    prove was.rows() == grid.rows()
     prove deal.quotes.at(component).is_true(was, row_ticks, terms.prices)
     quote_is_price(plan.now, next.now, component, terms.prices)
     prove deal.quotes.at(component).pause == price(plan.now, next.now, component, terms.prices)
-  } else {
-    prove handed_over(plan.now, next.now, component) == 0
-    new_seats_are_new_workers(
-      plan.now.roster.crews.at(component),
-      next.now.roster.crews.at(component),
-    )
   }
 }
