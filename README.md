@@ -147,10 +147,12 @@ intervals, and refuses a transfer in each, makes a 3-second run take 40.
 - No worker or row moves unless the predicted saving over the remaining intervals exceeds the cost.
   The saving comes from what each row really took in the interval before. The cost is the price of
   the workers that really change component and the rows that really change worker
-  (src/transfers.stet). A deal records just that saving and that cost, except that with a forecast
-  a transfer records its outlook if that's less. What it records still exceeds the cost.
-- Between any two transfers, the regridding and computing add up to at least the cooldown. Only a
-  transfer starts a cooldown, and it's over as soon as they do (src/cooldowns.stet).
+  (src/transfers.stet).
+- A deal records that saving and that cost. With a forecast, a transfer records its outlook as the
+  saving if that's less, and it still exceeds the cost.
+- Any two transfers are at least the cooldown apart, counting only regridding and computing. Only a
+  transfer starts a cooldown, and it ends as soon as that many ticks have been counted
+  (src/cooldowns.stet).
 
 The proof goes node by node. src/courses.stet says what each plan and message has to be, and a node
 that has only heard such messages only sends such messages, whatever their order and whenever it
@@ -162,24 +164,26 @@ allocations, and not just those that the leaders would choose.
 - In a transfer, only the lent workers change seats.
 - A component quotes for every size of crew under `lend`, for just its own under `reshape`, and for
   no change under `fixed`.
-- If any choice of the quotes pays, a deal is made. No other choice gains more, or gains as much
-  with fewer transfers (src/bargains.stet). With a forecast, that's among the choices that give each
-  transferred worker rows, and the deal is one of them. During a cooldown, and only then, it's among
-  those that keep the crews as they are.
-- Without a forecast, no worker rides along: a deal would gain less if a borrower took any of its
-  quotes for one worker fewer, and the lender kept that worker.
+- If any allowed choice of quotes pays, the best one is taken: no other gains more, or as much with
+  fewer transfers (src/bargains.stet). Only two kinds of choice aren't allowed: a transfer during a
+  cooldown and, with a forecast, a transfer that leaves a lent worker without rows.
+- Without a forecast, no worker is transferred needlessly: a deal would gain less if a borrower took
+  any of its quotes for one worker fewer, and the lender kept that worker.
 - A forecast's line holds until its component's next, and an outlook is the highest running total
   (src/running_totals.stet).
-- If a forecast covers every interval, and is the one that hindsight uses, a transfer's hindsight
-  exceeds its cost (src/reports.stet). That a run's printed timings read back as that forecast is
-  only tested.
+- With a run's own timings as its forecast, each transfer's hindsight exceeds its cost
+  (src/reports.stet). That's proved when the forecast and hindsight use the same figures, for every
+  component and interval. That the `timings` report, read back, gives those figures is only tested.
 
 **Where the proofs stop:**
 - They don't say that a run finishes. One that hung, panicked or stopped at a check below would
   break no claim. Nor do they say that a worker is ever lent.
+- They don't say that a transfer makes the run faster, even if its hindsight exceeds its cost.
+  Outlooks and hindsight assume that a worker can be given back at any time, which a cooldown
+  prevents. With a long cooldown and a perfect forecast, a run can take 40% longer than under `fixed`.
 - A deal is only the best of what was quoted. Another grid may be better, as NOTES.md explains.
-- They begin at a run's `Setup` and end at its `Run`, so they don't cover the options, reading a
-  forecast file or the printing.
+- They don't cover the waiting and elapsed times, the options, reading a forecast file or the
+  printing.
 - The formula shares the first fields, the temperatures, the rates of spread and drift, and the
   order of the ring with the code. A slip in one of those would be in both.
 
@@ -204,5 +208,5 @@ interval, and a worker only adds up parcels for its own rows and for the interva
   what each policy does in a whole run.
 - That the faults really happen: as often as asked and throughout a run, and that a crashed node is
   silent and loses all that it hadn't saved.
-- That each option reaches the run, which forecast files are refused, the accounts of time, and the
-  printed reports.
+- That each option reaches the run, which forecast files are refused, the times spent computing,
+  waiting and delayed, and the printed reports.
