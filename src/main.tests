@@ -444,3 +444,51 @@ test "the help lists the cooldown" with scenarios {
     expect run_command("--help").stdout.contains("--cooldown TICKS")
   })
 }
+
+// The ice borrows a worker shortly before it melts, and the rest of this run is long.
+const short_ice_age = "--intervals 300 --thaw 30 --ocean 2 --air 2 --ice 2"
+
+test "a perfect forecast doesn't buy a worker that could never be given back" with scenarios {
+  with_tool(() => {
+    expect run_with_forecast(
+      "{short_ice_age} --cooldown 1000000000 --report transfers",
+      own_timings(short_ice_age),
+    ) == transfers([])
+  })
+}
+
+test "hindsight doesn't call a stranded worker good, even with no forecast" with scenarios {
+  with_tool(() => {
+    expect run_command("{short_ice_age} --cooldown 200000 --report transfers")
+      == transfers(["19,2,1,3,164,19176,0", "191,2,2,2,164,42240,42240"])
+  })
+}
+
+test "a running total counts from the very tick that the cooldown would end, whatever the faults"
+    with scenarios {
+  (cooldown, outlook) = each((19447, 4792), (19448, 4408))
+  rough = each("", "--loss 30 --repeats 20 --crash-rate 10 --seed 7")
+  with_tool(() => {
+    // These are the ice's timings from the interval that it borrows in until it has melted.
+    timings = own_timings(short_ice_age)
+    forecast = List.filled_by(15, at => timings.lines()[3 * (18 + at) + 2]).join("\n")
+    expect run_with_forecast(
+      "{short_ice_age} --cooldown {cooldown} --report transfers {rough}",
+      forecast,
+    ) == transfers(["19,2,1,3,164,{outlook},{outlook}", "34,2,2,2,164,102528,102528"])
+  })
+}
+
+test "transfers are still made when a cooldown outlasts a forecast's seasons" with scenarios {
+  seasons = List.filled_by(60, at => "{at + 1},ice,{if (at + 1) / 3 % 2 == 0 { 20 } else { 90 }}\n")
+  with_tool(() => {
+    expect run_with_forecast(
+      "--rows 36 --intervals 60 --thaw 40 --cooldown 2500 --report transfers",
+      seasons.join(""),
+    )
+      == transfers([
+        "2,5,4,3,184,2832,23702", "11,4,4,4,156,2500,11574", "16,4,3,5,172,2070,5930",
+        "22,3,3,6,164,288,4041", "42,4,3,5,176,432,2736",
+      ])
+  })
+}
