@@ -21,12 +21,14 @@ pub fn outlook(
   last: Int,
   present: [Int],
   proposed: [Int],
+  cooldown: Int = 0,
 ) -> Int {
-  var total = 0, highest = 0
+  var total = 0, elapsed = 0, highest = 0
   for interval in first..=last {
     costs = List.filled_by(3, part => expected(lines, interval, part, measured[part]))
     total += length(costs, present) - length(costs, proposed)
-    highest = max(highest, total)
+    elapsed += length(costs, proposed)
+    if elapsed >= cooldown or interval == last { highest = max(highest, total) }
   }
 
   highest

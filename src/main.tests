@@ -1,5 +1,7 @@
 // These tests run the real main on a simulated machine.
 import server/scenarios { CommandResult, run_command, write_file }
+import ./foresight
+import ./model
 
 fn with_tool(scene: fn()) { scenarios.run(main, autostart: false, scene) }
 
@@ -490,5 +492,51 @@ test "transfers are still made when a cooldown outlasts a forecast's seasons" wi
         "2,5,4,3,184,2832,23702", "11,4,4,4,156,2500,11574", "16,4,3,5,172,2070,5930",
         "22,3,3,6,164,288,4041", "42,4,3,5,176,432,2736",
       ])
+  })
+}
+
+test "whatever the cooldown, hindsight is the plain model's, and with foresight exceeds the cost" (
+  rows: Few,
+  thaw: Few,
+  sizes: Trio<Few>,
+  price: Cheap,
+  cooldown: u8,
+  has_foresight: Bool,
+) with scenarios {
+  arguments = "--rows {rows + 2} --columns 2 --intervals 18 --thaw {3 * thaw} --worker-cost {price}"
+    + " --row-cost {price % 3} --ocean {sizes.ocean} --air {sizes.air} --ice {sizes.ice}"
+    + " --cooldown {2 * Int(cooldown)}"
+  costs = model.costs(rows + 2, 2, 18, 3 * thaw)
+  var taken = List<foresight.Line>()
+  for done, parts in costs {
+    for part, ticks in parts {
+      taken.push(foresight.Line { interval: done + 1, part, ticks })
+    }
+  }
+
+  with_tool(() => {
+    result = if has_foresight {
+      run_with_forecast("{arguments} --report transfers", own_timings(arguments))
+    } else {
+      run_command("{arguments} --report transfers")
+    }
+
+    expect result.exit_code == 0
+    var crews: List<Int> = [sizes.ocean, sizes.air, sizes.ice]
+    for line in result.stdout.lines()[1..] {
+      [first, ocean, air, ice, cost, _, hindsight] =
+        line.split(',').filter_map(field => field.to_int()) else panic("a line has seven numbers")
+      expect hindsight == foresight.outlook(
+        taken,
+        costs[0],
+        first,
+        18,
+        crews,
+        [ocean, air, ice],
+        2 * Int(cooldown),
+      )
+      if has_foresight { expect hindsight > cost }
+      crews = [ocean, air, ice]
+    }
   })
 }

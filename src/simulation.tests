@@ -60,14 +60,15 @@ fn price_of_moves(plan: Plan, component: Component, terms: Terms) -> Int {
   price
 }
 
-fn plain_outlook(lines: Lines, measured: [List<Int>], plan: Plan, world: World) -> Int {
+fn plain_outlook(lines: Lines, measured: [List<Int>], plan: Plan, terms: Terms) -> Int {
   foresight.outlook(
     foresight.plain(lines),
     measured,
     plan.interval,
-    world.intervals,
+    terms.world.intervals,
     Component.all.map(component => Int(plan.before.roster.crews.at(component).size)),
     Component.all.map(component => Int(plan.now.roster.crews.at(component).size)),
+    terms.cooldown,
   )
 }
 
@@ -91,7 +92,7 @@ fn Run.audit(self, terms: Terms, lines: Lines? = none) {
     gain = interval_ticks(plan.before, measured) - interval_ticks(plan.now, measured)
     var saving = gain * (world.intervals - done)
     if lines is some(forecast) and plan.now.roster != plan.before.roster {
-      saving = min(saving, plain_outlook(forecast, measured, plan, world))
+      saving = min(saving, plain_outlook(forecast, measured, plan, terms))
     }
 
     expect deal.saving == saving and deal.saving > deal.cost
@@ -234,6 +235,26 @@ test "under any faults, a run only reshapes during a cooldown, and lends as usua
   expect rough.outcome() == model.run(world.rows, 2, 14, world.thaw)
   expect rough.plans() == run(setup).plans()
   expect rough.audit_cooldown(setup.terms).all(gap => gap >= cooldown)
+  rough.audit(setup.terms, lines)
+}
+
+test "under any faults, a forecast only counts a saving where workers could be given back" (
+  rows: Few,
+  thaw: Several,
+  sizes: Trio<Few>,
+  price: Few,
+  cooldown: u8,
+  seed: u32,
+) {
+  plain = small_ice_age(rows, thaw, sizes, price).with_cooldown(cooldown)
+  var lines: Lines = Map(), rng = random.new(seed)
+  for interval in 1..=14 {
+    if rng.below(2) == 0 { lines[(interval, :ice)] = [rng.below(20)] }
+  }
+
+  setup = plain.with_forecast(lines)
+  rough = run(setup.with_faults(seed))
+  expect rough.plans() == run(setup).plans()
   rough.audit(setup.terms, lines)
 }
 
