@@ -1,10 +1,7 @@
 # Notes
 
 ## Open questions
-- Should time lost to messages and crashes count toward a cooldown? The ticket says that exactly that
-  many ticks is enough, but on the run's clock a crash or a late message could then let a transfer
-  through sooner, which rule 6 forbids. So that time doesn't count, and a transfer can be held back
-  when the run's clock is already past the cooldown.
+None.
 
 ## Rules that must always hold
 1. Each worker serves one component at a time, and no component is left without a worker.
@@ -16,11 +13,14 @@
    allocations, exchanged totals and fields, and the same `timings` and `transfers` reports.
 7. A forecast, however wrong, changes no cell or exchanged total, and never allows a transfer that
    the last interval's measurements wouldn't pay for.
-8. With a run's own timings as its forecast, every transfer's hindsight exceeds its cost.
+8. With a run's own timings as its forecast, every transfer's hindsight exceeds its cost, whatever
+   the cooldown.
 9. Two deals that transfer workers are never less than the cooldown apart, from the start of one's
    first interval, before its regridding, to the start of the other's.
 10. A run with `--cooldown 0` gives the same output as one without the option, and neither holds a
     transfer back.
+11. An outlook or a hindsight only counts a running total where workers could be given back: once
+    the deal's own intervals have lasted the cooldown, or at the end of the run.
 
 ## Other rules
 - A saving is predicted by assuming that each row will go on costing what it cost in the last
@@ -29,7 +29,8 @@
 - A saving is judged for a whole deal, which may move several workers. The deal with the greatest
   predicted saving after its cost is taken, of those that the cooldown allows.
 - Each interval counts toward a cooldown for as long as the component that took longest to regrid and
-  compute in it. That includes the regridding of a deal that only moves rows.
+  compute in it. That includes the regridding of a deal that only moves rows. Time lost to messages
+  and crashes doesn't count, so a transfer can be held back when the run's clock is already past it.
 - Only the current grid and one fastest grid for each size of crew are quoted, with or without idle
   workers. Another may move fewer rows, so a change that would pay is sometimes missed.
 - A deal's cost is the sum of the three components' pauses, though they overlap in time. So a deal

@@ -60,8 +60,9 @@ the cooldown again. Afterwards, deals are chosen as usual from the latest measur
 several workers at once. `--compare` uses the cooldown for `lend`, and it changes nothing for the
 other policies.
 
-Savings, outlooks and hindsight don't allow for a cooldown, so a long one can leave workers where
-they're no longer needed. The large run under "How it works" transfers workers in 47 intervals. With
+Outlooks and hindsight allow for a cooldown, as the next section says. The saving by the last
+interval's measurements doesn't, so without a forecast a long cooldown can leave workers where they're
+no longer needed. The large run under "How it works" transfers workers in 47 intervals. With
 `--cooldown 1000000` it does in 17, and takes 2% more ticks. With the longest cooldown it does once,
 and takes three times as many.
 
@@ -92,8 +93,10 @@ are checked but unused. A malformed line, or a second for the same interval and 
 by its number.
 
 **A deal's outlook** compares each remaining interval's length with the present crew sizes and with
-the deal's, when every component is on its fastest grid for that interval's forecast. It's the highest
-that the running total of ticks saved reaches, since workers can be given back, and is at least 0.
+the deal's, when every component is on its fastest grid for that interval's forecast. The running total
+of ticks saved only counts where workers could be given back. That's at the end of each interval by
+which those lengths, with the deal's crews and no regridding, add up to at least the cooldown, and
+always at the end of the run. The outlook is the highest total that counts, and is at least 0.
 
 With a forecast, a transfer's predicted saving is the usual figure or its outlook, whichever is less.
 A deal that would leave a transferred worker without rows is passed over, and deals that only move
@@ -105,6 +108,7 @@ time, so even a perfect forecast doesn't always make a run faster.
 - `timings` is what each row took in each interval, as a forecast file.
 - `transfers` has a line for each deal that transferred workers: its first interval, the new crew
   sizes, its cost, its predicted saving, and its outlook with this run's own timings as the forecast.
+  That's its hindsight, and it allows for the run's cooldown even if there was no forecast.
 
 ## How it works
 
@@ -170,17 +174,18 @@ allocations, and not just those that the leaders would choose.
 - Without a forecast, no worker is transferred needlessly: a deal would gain less if a borrower took
   any of its quotes for one worker fewer, and the lender kept that worker.
 - A forecast's line holds until its component's next, and an outlook is the highest running total
-  (src/running_totals.stet).
-- With a run's own timings as its forecast, each transfer's hindsight exceeds its cost
-  (src/reports.stet). That's proved when the forecast and hindsight use the same figures, for every
-  component and interval. That the `timings` report, read back, gives those figures is only tested.
+  that counts, for any cooldown (src/running_totals.stet).
+- With a run's own timings as its forecast, each transfer's hindsight exceeds its cost, whatever the
+  cooldown (src/reports.stet). That's proved when the forecast and hindsight use the same figures,
+  for every component and interval, and the same cooldown. That the `timings` report, read back,
+  gives those figures, and that the `transfers` report uses the run's cooldown, are only tested.
 
 **Where the proofs stop:**
 - They don't say that a run finishes. One that hung, panicked or stopped at a check below would
   break no claim. Nor do they say that a worker is ever lent.
 - They don't say that a transfer makes the run faster, even if its hindsight exceeds its cost.
-  Outlooks and hindsight assume that a worker can be given back at any time, which a cooldown
-  prevents. With a long cooldown and a perfect forecast, a run can take 40% longer than under `fixed`.
+  Outlooks and hindsight assume the fastest grids, and that workers are given back at the best time
+  and for nothing.
 - A deal is only the best of what was quoted. Another grid may be better, as NOTES.md explains.
 - They don't cover the waiting and elapsed times, the options, reading a forecast file or the
   printing.

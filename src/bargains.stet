@@ -45,7 +45,7 @@ spec fn predicted(
   ahead = prospect else return measured
   if transfers_in(offers, ocean, air, ice) == 0 { return measured }
   sizes = Trio { ocean: ocean.grid.seats(), air: air.grid.seats(), ice: ice.grid.seats() }
-  min(measured, ahead.highest(ahead.first, sizes))
+  min(measured, ahead.highest(sizes))
 }
 
 // The same, after their pauses.

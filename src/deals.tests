@@ -2,6 +2,7 @@ import ./climate { World }
 import ./foresight
 import ./grids { Block }
 import ./outlooks { Forecast, Lines }
+import ./plans { Cooldown }
 
 // Makes the offers of components that have four rows each, of these costs, on even grids.
 fn offers_for(
@@ -110,12 +111,17 @@ test "no other deal gains more" (
 }
 
 // Settles the offers that were made after the first interval.
-fn settle_with(lines: Lines, offers: Trio<Offer>, remaining: Size) -> Deal? {
+fn settle_with(
+  lines: Lines,
+  offers: Trio<Offer>,
+  remaining: Size,
+  cooldown: Cooldown = 0,
+) -> Deal? {
   sizes = trio(component => offers.at(component).stay.grid.seats())
   world = World { rows: offers.ice.stay.grid.rows(), columns: 1, intervals: remaining + 1 }
   forecast = Frozen.of(Forecast(lines, world, sizes.ocean + sizes.air + sizes.ice))
   measured = trio(component => offers.at(component).pace)
-  settle(offers, remaining, Prospect { forecast, first: 2, sizes, measured })
+  settle(offers, remaining, Prospect { forecast, first: 2, sizes, measured, cooldown })
 }
 
 fn ice_from(interval: Size, ticks: Ticks) -> Lines { Map.of_pairs([((interval, :ice), [ticks])]) }
@@ -160,8 +166,10 @@ test "with a forecast, no other deal gains more, or as much with fewer transfers
   sizes: Trio<Few>,
   worker_price: u8,
   row_price: Few,
+  wait: u8,
 ) {
   workers = sizes.ocean + sizes.air + sizes.ice
+  cooldown = each(0, 8 * Int(wait))
   prices = Prices { worker: worker_price, row: row_price - 1 }
   offers = trio(component => {
     grid = balance([1, 1, 1, 1], sizes.at(component))
@@ -193,7 +201,7 @@ test "with a forecast, no other deal gains more, or as much with fewer transfers
         if joining.size > 0 {
           saving = min(
             saving,
-            foresight.outlook(foresight.plain(lines), measured, 2, 8, present, proposed),
+            foresight.outlook(foresight.plain(lines), measured, 2, 8, present, proposed, cooldown),
           )
         }
 
@@ -206,5 +214,5 @@ test "with a forecast, no other deal gains more, or as much with fewer transfers
     }
   }
 
-  expect settle_with(lines, offers, 7) == best
+  expect settle_with(lines, offers, 7, cooldown) == best
 }

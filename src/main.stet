@@ -95,7 +95,7 @@ fn simulate_and_describe(options: Options, lines: Lines?) -> Text {
   var text = match options.report {
     :summary => summary.describe(run)
     :timings => reports.timings(run.timings)
-    :transfers => reports.transfers(run, setup.terms.world)
+    :transfers => reports.transfers(run, setup.terms)
   }
 
   if options.compare {

@@ -365,7 +365,7 @@ test "giving workers back waits for the cooldown too, and then moves several at 
   with_tool(() => {
     expect run_command("--intervals 50 --thaw 25 --cooldown 2500 --report transfers") == transfers([
       "2,5,4,3,154,2352,8138", "10,4,4,4,154,1435,2862", "16,4,3,5,168,5005,1395",
-      "21,3,3,6,146,1860,508", "25,3,2,7,144,2054,0", "30,5,4,3,552,5040,5040",
+      "21,3,3,6,146,1860,428", "25,3,2,7,144,2054,0", "30,5,4,3,552,5040,5040",
     ])
   })
 }

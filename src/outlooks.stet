@@ -4,6 +4,7 @@ part running_totals
 import ./climate { Ticks, World }
 import ./components { Component, Trio, trio }
 import ./grids { balance }
+import ./plans { Cooldown }
 
 // By the interval that it starts in, each line has a component's ticks for each row, or one number
 // for every row.
@@ -63,28 +64,70 @@ pub data Prospect {
   first: Size,
   sizes: Trio<Size>,     // the present crews'
   measured: Trio<Pace>,  // stands in where no line holds
+  cooldown: Cooldown,    // that a transfer would start
+}
+
+// The intervals from `first` up to, but not including, `end` are all expected to be the same. Each
+// would take `present` ticks with the present crews.
+type Stretch { first: Size, end: Size, present: Ticks }
+
+// Divides the rest of the run into stretches, with the latest first.
+fn Prospect.stretches(self) -> List<Stretch> {
+  claim @is_divided(@first, result)
+
+  var stretches = List<Stretch>(), end = @forecast.intervals.size + 1
+  while end > @first {
+    invariant @is_divided(max(end, @first), stretches) and end <= @forecast.intervals.size + 1
+
+    expected = @forecast.intervals[end - 2]
+    first = max(expected.since, @first)
+    stretches.push(Stretch { first, end, present: @length(expected, @sizes) })
+    end = first
+  }
+
+  stretches
 }
 
 // Returns the highest that the running total of ticks saved would reach with crews of these sizes.
-// A forecast's largest numbers can add up to more than an Int holds.
+// A total only counts where workers could be given back, which is once the cooldown is over, and at
+// the end of the run. A forecast's largest numbers can add up to more than an Int holds.
 pub fn Prospect.outlook(self, sizes: Trio<Size>) -> i128 {
-  claim result == @highest(@first, sizes)
+  claim result == @highest(sizes)
 
-  // This works back from the run's end, a stretch of equal intervals at a time.
-  var highest: i128 = 0, last = @forecast.intervals.size
-  while last >= @first {
-    // This is the outlook of a deal that would begin just after `last`.
-    invariant highest == @highest(last + 1, sizes)
+  stretches = @stretches()
+  var highest: i128 = 0, total: i128 = 0, left = @cooldown
+  for at, stretch in reverse stretches {
+    invariant highest >= 0
+    invariant @highest(sizes) == max(highest, total + @peak(@end_of(stretches, at), left, sizes))
 
-    expected = @forecast.intervals[last - 1]
-    from = max(expected.since, @first)
-    saved = @length(expected, @sizes) - @length(expected, sizes)
-    proof stretch_adds_up(self, from, last, sizes, saved)
-    highest = max(highest + i128(saved) * (last + 1 - from), 0)
-    last = from - 1
+    count = stretch.end - stretch.first
+    length = @length(@forecast.intervals[stretch.first - 1], sizes)
+    saved = i128(stretch.present - length)
+    proof stretch_adds_up(
+      self,
+      stretch.first,
+      stretch.end,
+      left,
+      sizes,
+      stretch.present - length,
+      length,
+    )
+
+    // The total moves one way through a stretch, so only the first and last that count matter. The
+    // last is where the next stretch starts from.
+    if left == 0 {
+      highest = max(highest, total)
+    } else if i128(length) * count >= left {
+      highest = max(highest, total + saved * left.ceil_div(length))
+      left = 0
+    } else {
+      left -= length * count
+    }
+
+    total += saved * count
   }
 
-  highest
+  max(highest, total)
 }
 
 fn Prospect.length(self, expected: Expected, sizes: Trio<Size>) -> Ticks {

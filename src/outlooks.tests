@@ -1,10 +1,10 @@
 import ./foresight
 
 // The ocean lends the ice a worker. Each component has two rows, which were measured at 2 ticks.
-fn outlook_of_loan(lines: Lines, first: Size) -> i128 {
+fn outlook_of_loan(lines: Lines, first: Size, cooldown: Cooldown = 0) -> i128 {
   forecast = Frozen.of(Forecast(lines, World { rows: 2, columns: 1, intervals: 10 }, 4))
   sizes: Trio<Size> = Trio { ocean: 2, air: 1, ice: 1 }
-  Prospect { forecast, first, sizes, measured: trio(_ => [4, 2]) }.outlook(Trio {
+  Prospect { forecast, first, sizes, measured: trio(_ => [4, 2]), cooldown }.outlook(Trio {
     ocean: 1,
     air: 1,
     ice: 2,
@@ -30,12 +30,29 @@ test "the outlook is the highest that the running total reaches, and at least 0"
   expect outlook_of_loan(lines, 5) == 80 - 60
 }
 
+test "a total counts once the deal's own intervals have lasted the cooldown, and at the end" {
+  // With the loan, an interval takes 10 ticks and saves 10. From the 6th, it takes 6 and loses 3.
+  lines: Lines =
+    Map.of_pairs([((1, :ice), [10]), ((6, :ocean), [3]), ((6, :air), [0]), ((6, :ice), [0])])
+  (cooldown, outlook) = each((40, 40), (41, 37), (46, 37), (47, 34), (70, 25), (1_000_000_000, 25))
+  expect outlook_of_loan(lines, 2, cooldown) == outlook
+  expect outlook_of_loan(lines, 5, 1_000_000_000) == 0
+}
+
+test "intervals that take no time bring the end of a cooldown no nearer" {
+  var lines: Lines = Map.of_pairs([((1, :ice), [10]), ((9, :ocean), [3])])
+  for component in Component.all { lines[(3, component)] = [0] }
+  expect outlook_of_loan(lines, 2, 10) == 10
+  expect outlook_of_loan(lines, 2, 11) == 10 - 3
+}
+
 test "the largest forecast doesn't overflow" {
   most = 1_000_000
   lines: Lines = Map.of_pairs([((1, :ice), [1_000_000_000])])
   forecast = Frozen.of(Forecast(lines, World { rows: most, columns: 1, intervals: most }, 4))
   sizes: Trio<Size> = Trio { ocean: 2, air: 1, ice: 1 }
-  prospect = Prospect { forecast, first: 1, sizes, measured: trio(_ => [4, 2]) }
+  cooldown: Cooldown = each(0, 1_000_000_000)
+  prospect = Prospect { forecast, first: 1, sizes, measured: trio(_ => [4, 2]), cooldown }
   expect prospect.outlook(Trio { ocean: 1, air: 1, ice: 2 }) == i128(500_000_000) * most * most
 }
 
@@ -49,7 +66,9 @@ test "an outlook is the plain model's" (
   first: Few,
   present: Trio<Few>,
   proposed: Trio<Few>,
+  wait: u8,
 ) {
+  cooldown = each(0, 8 * Int(wait))
   var lines: Lines = Map()
   for line in drawn {
     ticks = line.ticks[..if line.is_even { 1 } else { 4 }]
@@ -64,6 +83,7 @@ test "an outlook is the plain model's" (
     measured: trio(component => {
       List.filled_by(5, fewer => Ticks(foresight.fastest(measured.at(component), fewer + 1)))
     }),
+    cooldown,
   }
 
   expect prospect.outlook(trio(component => Size(proposed.at(component)))) == foresight.outlook(
@@ -73,5 +93,6 @@ test "an outlook is the plain model's" (
     8,
     Component.all.map(component => Int(present.at(component))),
     Component.all.map(component => Int(proposed.at(component))),
+    cooldown,
   )
 }

@@ -90,7 +90,7 @@ pub fn Plan.next(
   claim match result.deal {
     none => result.now == @now
     some(deal) => was_offered(offers, deal.quotes)
-      and pays(offers, deal, intervals - @interval, @prospect(offers, forecast))
+      and pays(offers, deal, intervals - @interval, @prospect(offers, forecast, cooldown))
       and result.now.grids == trio(component => deal.quotes.at(component).grid)
   }
 
@@ -105,12 +105,17 @@ pub fn Plan.next(
     offers,
     result.deal,
     intervals - @interval,
-    @prospect(offers, forecast),
+    @prospect(offers, forecast, cooldown),
     @cooldown_left <= @busy_ticks(offers),
   )
 
   left = max(@cooldown_left - @busy_ticks(offers), 0)
-  deal = settle(offers, intervals - @interval, @prospect(offers, forecast), may_transfer: left == 0)
+  deal = settle(
+    offers,
+    intervals - @interval,
+    @prospect(offers, forecast, cooldown),
+    may_transfer: left == 0,
+  )
   now = if deal is some(agreed) { @now.after(agreed) } else { @now }
   cooldown_left = if now.sizes() == @now.sizes() { left } else { cooldown }
   Plan { interval: @interval + 1, before: @now, now, deal, cooldown_left }
@@ -133,12 +138,18 @@ fn Plan.busy_ticks(self, offers: Trio<Offer>) -> Int {
 }
 
 // Returns how the rest of the run looks after this plan's interval, if there's a forecast.
-pub fn Plan.prospect(self, offers: Trio<Offer>, forecast: Frozen<Forecast>?) -> Prospect? {
+pub fn Plan.prospect(
+  self,
+  offers: Trio<Offer>,
+  forecast: Frozen<Forecast>?,
+  cooldown: Cooldown,
+) -> Prospect? {
   Prospect {
     forecast: try forecast,
     first: @interval + 1,
     sizes: @now.sizes(),
     measured: trio(component => offers.at(component).pace),
+    cooldown,
   }
 }
 

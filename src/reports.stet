@@ -1,11 +1,10 @@
 // Writes the reports that other programs and later runs can read. They only use a run's plans and
 // timings, which faults don't change.
-import ./climate { World }
 import ./components { Component, Trio, trio }
 import ./leaders { Terms }
 import ./ledgers { Timings }
 import ./outlooks { Forecast, Lines, Prospect, measurements_are_unused }
-import ./plans { Plan }
+import ./plans { Cooldown, Plan }
 import ./simulation { Run }
 import ./transfers { is_justified }
 
@@ -24,16 +23,16 @@ pub fn timings(taken: [Timings]) -> Text {
 }
 
 // Lists the deals that transferred workers. The run has to have kept its timings.
-pub fn transfers(run: Run, world: World) -> Text {
+pub fn transfers(run: Run, terms: Terms) -> Text {
   var text = "interval,ocean,air,ice,cost,predicted,hindsight\n"
   plans = run.entries.map(entry => entry.plan).filter(plan => plan.transfers_workers())
   earliest = plans.first() else return text
-  taken = Frozen.of(Forecast(as_lines(run.timings), world, earliest.now.roster.workers))
+  taken = Frozen.of(Forecast(as_lines(run.timings), terms.world, earliest.now.roster.workers))
   for plan in plans {
     deal = plan.deal else panic("only a deal moves a worker")
     sizes = plan.now.sizes()
     text.add("{plan.interval},{sizes.ocean},{sizes.air},{sizes.ice}")
-    text.add(",{deal.cost},{deal.saving},{hindsight(plan, taken)}\n")
+    text.add(",{deal.cost},{deal.saving},{hindsight(plan, taken, terms.cooldown)}\n")
   }
 
   text
@@ -49,12 +48,13 @@ fn as_lines(taken: [Timings]) -> Lines {
 }
 
 // A line of `taken` holds in every interval, so no measurement has to stand in for one.
-fn hindsight(plan: Plan, taken: Frozen<Forecast>) -> i128 {
+fn hindsight(plan: Plan, taken: Frozen<Forecast>, cooldown: Cooldown) -> i128 {
   prospect = Prospect {
     forecast: taken,
     first: plan.interval,
     sizes: plan.before.sizes(),
     measured: trio(_ => []),
+    cooldown,
   }
 
   prospect.outlook(plan.now.sizes())
@@ -70,7 +70,7 @@ pub proof fn foresight_pays(
 ) {
   require is_justified(next, plan, measured, terms), next.transfers_workers()
   require terms.forecast == taken, taken.is_complete()
-  claim if hindsight(next, taken) returns outlook {
+  claim if hindsight(next, taken, terms.cooldown) returns outlook {
     next.deal is some(deal) and deal.cost < deal.saving <= outlook
   }
 
@@ -79,14 +79,14 @@ pub proof fn foresight_pays(
     first: next.interval,
     sizes: next.before.sizes(),
     measured: Trio { ocean: [], air: [], ice: [] },
+    cooldown: terms.cooldown,
   }
 
   prove every prospect: Prospect {
-    if prospect.forecast == taken and prospect.sizes == next.before.sizes() {
-      prospect.highest(next.interval, next.now.sizes())
-        == looking_back.highest(next.interval, next.now.sizes())
+    if looking_back == Prospect { ..prospect, measured: looking_back.measured } {
+      prospect.highest(next.now.sizes()) == looking_back.highest(next.now.sizes())
     }
   } by {
-    measurements_are_unused(prospect, looking_back, next.interval, next.now.sizes())
+    measurements_are_unused(prospect, looking_back, next.now.sizes())
   }
 }

@@ -58,57 +58,153 @@ spec fn Prospect.longest(self, paces: Trio<Frozen<Pace>?>, sizes: Trio<Size>) ->
   )
 }
 
-spec fn Prospect.saved(self, interval: Int, sizes: Trio<Size>) -> Int {
+spec fn Prospect.lasts(self, interval: Int, sizes: Trio<Size>) -> Int {
   opaque
 
-  expected = @forecast.intervals.get(interval - 1) else return 0
-  @longest(expected.paces, @sizes) - @longest(expected.paces, sizes)
-}
-
-// The ticks saved from the interval `from` up to, but not including, `end`.
-spec fn Prospect.running_total(self, from: Int, end: Int, sizes: Trio<Size>) -> Int {
-  decreases end - from
-
-  if from >= end { 0 } else { @saved(from, sizes) + @running_total(from + 1, end, sizes) }
-}
-
-// The outlook from an interval to the end of the run.
-pub spec fn Prospect.highest(self, from: Int, sizes: Trio<Size>) -> Int {
-  decreases @forecast.intervals.size + 1 - from
   claim result >= 0
 
-  if from > @forecast.intervals.size {
-    0
-  } else {
-    max(@saved(from, sizes) + @highest(from + 1, sizes), 0)
-  }
+  expected = @forecast.intervals.get(interval - 1) else return 0
+  @longest(expected.paces, sizes)
 }
 
-// The running total never exceeds the outlook, and reaches it unless that's 0.
-pub proof fn outlook_is_highest_total(prospect: Prospect, from: Int, sizes: Trio<Size>) {
+// How long the intervals from `from` up to, but not including, `end` last with these crews.
+spec fn Prospect.elapsed(self, from: Int, end: Int, sizes: Trio<Size>) -> Int {
+  decreases end - from
+  claim result >= 0
+
+  if from >= end { 0 } else { @lasts(from, sizes) + @elapsed(from + 1, end, sizes) }
+}
+
+// The ticks saved over those intervals.
+spec fn Prospect.running_total(self, from: Int, end: Int, sizes: Trio<Size>) -> Int {
+  @elapsed(from, end, @sizes) - @elapsed(from, end, sizes)
+}
+
+// Says that workers could be given back just before the interval `end`, if `left` ticks of the
+// cooldown remain as the interval `from` begins.
+spec fn Prospect.counts(self, from: Int, end: Int, left: Int, sizes: Trio<Size>) -> Bool {
+  @elapsed(from, end, sizes) >= left or end == @forecast.intervals.size + 1
+}
+
+// The highest running total that counts, from an interval on.
+spec fn Prospect.peak(self, from: Int, left: Int, sizes: Trio<Size>) -> Int {
+  decreases @forecast.intervals.size + 1 - from
+  claim if left <= 0 { result >= 0 }
+
+  if from > @forecast.intervals.size { return 0 }
+  length = @lasts(from, sizes)
+  kept = @lasts(from, @sizes) - length + @peak(from + 1, max(left - length, 0), sizes)
+  if left <= 0 { max(kept, 0) } else { kept }
+}
+
+// The outlook.
+pub spec fn Prospect.highest(self, sizes: Trio<Size>) -> Int {
+  max(@peak(@first, @cooldown, sizes), 0)
+}
+
+// No running total that counts exceeds the outlook, and one reaches it unless that's 0.
+pub proof fn outlook_is_highest_total(prospect: Prospect, sizes: Trio<Size>) {
+  spec first = prospect.first
   spec last = prospect.forecast.intervals.size
-  spec outlook = prospect.highest(from, sizes)
+  spec outlook = prospect.highest(sizes)
 
-  decreases last + 1 - from
+  claim every end in first..last + 2 {
+    if prospect.counts(first, end, prospect.cooldown, sizes) {
+      prospect.running_total(first, end, sizes) <= outlook
+    }
+  }
 
-  claim every end in from..last + 2 { prospect.running_total(from, end, sizes) <= outlook }
-  claim outlook == 0
-    or any end in from..last + 2 { prospect.running_total(from, end, sizes) == outlook }
+  claim outlook == 0 or any end in first..last + 2 {
+    prospect.counts(first, end, prospect.cooldown, sizes)
+      and prospect.running_total(first, end, sizes) == outlook
+  }
 
-  if from <= last {
-    outlook_is_highest_total(prospect, from + 1, sizes)
-    prove prospect.running_total(from, from + 1, sizes) == prospect.saved(from, sizes)
+  if first <= last + 1 {
+    peak_is_highest_total(prospect, first, prospect.cooldown, sizes)
   }
 }
 
-proof fn stretch_adds_up(prospect: Prospect, from: Int, last: Int, sizes: Trio<Size>, saved: Int) {
-  require from <= last + 1, last <= prospect.forecast.intervals.size
-  require every interval in from..last + 1 { prospect.saved(interval, sizes) == saved }
-  decreases last + 1 - from
-  claim prospect.highest(from, sizes)
-    == max(prospect.highest(last + 1, sizes) + saved * (last + 1 - from), 0)
+proof fn peak_is_highest_total(prospect: Prospect, from: Int, left: Int, sizes: Trio<Size>) {
+  spec last = prospect.forecast.intervals.size
+  spec peak = prospect.peak(from, left, sizes)
 
-  if from <= last { stretch_adds_up(prospect, from + 1, last, sizes, saved) }
+  require from <= last + 1
+  decreases last + 1 - from
+
+  claim every end in from..last + 2 {
+    if prospect.counts(from, end, left, sizes) { prospect.running_total(from, end, sizes) <= peak }
+  }
+
+  claim any end in from..last + 2 {
+    prospect.counts(from, end, left, sizes) and prospect.running_total(from, end, sizes) == peak
+  }
+
+  prove prospect.running_total(from, from, sizes) == 0
+  if from <= last {
+    peak_is_highest_total(prospect, from + 1, max(left - prospect.lasts(from, sizes), 0), sizes)
+  }
+}
+
+// Says that these stretches run from the interval `from` to the end of the run, latest first.
+spec fn Prospect.is_divided(self, from: Int, stretches: [Stretch]) -> Bool {
+  (if stretches.last() is some(earliest) {
+    earliest.first == from
+  } else {
+    from > @forecast.intervals.size
+  })
+    and every at, stretch in stretches {
+      stretch.first < stretch.end
+        and stretch.end
+          == (if at == 0 { @forecast.intervals.size + 1 } else { stretches[at - 1].first })
+        and @is_even(stretch)
+    }
+}
+
+spec fn Prospect.is_even(self, stretch: Stretch) -> Bool {
+  1 <= stretch.first < stretch.end <= @forecast.intervals.size + 1
+    and stretch.present == @longest(@forecast.intervals[stretch.first - 1].paces, @sizes)
+    and every at in stretch.first - 1..stretch.end - 1 {
+      @forecast.intervals[at].paces == @forecast.intervals[stretch.first - 1].paces
+    }
+}
+
+// The first interval after the stretches from `at` on.
+spec fn Prospect.end_of(self, stretches: [Stretch], at: Int) -> Int {
+  stretches.get(at)?.end else @first
+}
+
+proof fn stretch_adds_up(
+  prospect: Prospect,
+  from: Int,
+  end: Int,
+  left: Int,
+  sizes: Trio<Size>,
+  saved: Int,
+  length: Int,
+) {
+  spec count = end - from
+  spec kept = saved * count + prospect.peak(end, max(left - length * count, 0), sizes)
+
+  require from < end <= prospect.forecast.intervals.size + 1, left >= 0, length >= 0
+  require every interval in from..end {
+    prospect.lasts(interval, sizes) == length
+      and prospect.lasts(interval, prospect.sizes) == length + saved
+  }
+
+  decreases end - from
+
+  claim prospect.peak(from, left, sizes)
+    == if left == 0 {
+      max(kept, 0)
+    } else if length * count >= left {
+      max(kept, saved * left.ceil_div(length))
+    } else {
+      kept
+    }
+
+  if from + 1 < end {
+    stretch_adds_up(prospect, from + 1, end, max(left - length, 0), sizes, saved, length)
+  }
 }
 
 // Says that a line holds for each component in every interval, as with a run's timings.
@@ -118,10 +214,19 @@ pub spec fn Forecast.is_complete(self) -> Bool {
   }
 }
 
-pub proof fn measurements_are_unused(one: Prospect, other: Prospect, from: Int, sizes: Trio<Size>) {
+pub proof fn measurements_are_unused(one: Prospect, other: Prospect, sizes: Trio<Size>) {
+  require one.forecast.is_complete(), other == Prospect { ..one, measured: other.measured }
+  claim one.highest(sizes) == other.highest(sizes)
+
+  peaks_agree(one, other, one.first, one.cooldown, sizes)
+}
+
+proof fn peaks_agree(one: Prospect, other: Prospect, from: Int, left: Int, sizes: Trio<Size>) {
   require one.forecast.is_complete(), one.forecast == other.forecast, one.sizes == other.sizes
   decreases one.forecast.intervals.size + 1 - from
-  claim one.highest(from, sizes) == other.highest(from, sizes)
+  claim one.peak(from, left, sizes) == other.peak(from, left, sizes)
 
-  if from <= one.forecast.intervals.size { measurements_are_unused(one, other, from + 1, sizes) }
+  if from <= one.forecast.intervals.size {
+    peaks_agree(one, other, from + 1, max(left - one.lasts(from, sizes), 0), sizes)
+  }
 }

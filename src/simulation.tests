@@ -208,8 +208,11 @@ fn Run.audit_cooldown(self, terms: Terms) -> List<Int> {
       )
     )
 
-    expect plan.deal
-      == settle(offers, world.intervals - done, last.prospect(offers, terms.forecast))
+    expect plan.deal == settle(
+      offers,
+      world.intervals - done,
+      last.prospect(offers, terms.forecast, terms.cooldown),
+    )
     if plan.now.roster == plan.before.roster { continue }
     if transferred_at is some(then) { gaps.push(now - then) }
     transferred_at = now

@@ -159,11 +159,12 @@ spec fn is_predicted(
     prospect.forecast == forecast
       and prospect.first == next.interval
       and prospect.sizes == next.before.sizes()
+      and prospect.cooldown == terms.cooldown
       and (every component: Component {
         prospect.measured.at(component).size == next.now.roster.workers - 2
           and is_pace_of(prospect.measured.at(component), measured.at(component))
       })
-      and saving == min(by_measurements, prospect.highest(next.interval, next.now.sizes()))
+      and saving == min(by_measurements, prospect.highest(next.now.sizes()))
   }
 }
 
