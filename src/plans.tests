@@ -1,4 +1,5 @@
 import random
+import tasks
 import ./climate { Ticks }
 import ./deals { Policy, Prices, offer }
 
@@ -103,4 +104,39 @@ test "lending is just reshaping if no transfer could pay" (
   prices = Prices { worker: 1_000_000, row: row_price }
   expect erratic_plans(rows + 3, sizes, :lend, prices, seed)
     == erratic_plans(rows + 3, sizes, :reshape, prices, seed)
+}
+
+type Share = Int where 0 <= it <= 247
+
+// 5,000 workers with 10,000 rows have 1 GB. This has a twentieth of each, and memory that grew with
+// the square of that would get a four-hundredth.
+test "a crowd negotiates in its share of 1 GB, whatever the crews and prices" (
+  shares: [Share; 2],
+  rows: Share,
+  prices: Prices,
+  growth: Cheap,
+) {
+  (low, high) = (min(shares[0], shares[1]), max(shares[0], shares[1]))
+  sizes: Trio<CrewSize> = Trio { ocean: low + 1, air: high - low + 1, ice: 248 - high }
+  crowded = World { rows: 500 - 2 * rows, columns: 12, intervals: 40 }
+  last = tasks.isolated(limits: tasks.Limits { memory: 1_000_000_000 / 400 }, () => {
+    var plan = Plan.first(crowded, sizes)
+    for _ in 0..2 {
+      offers = trio(component => {
+        // The ice thickens from the poles.
+        row_ticks = List.filled_by(crowded.rows, row => {
+          cold = max(crowded.rows / 4 - min(row, crowded.rows - 1 - row), 0)
+          Ticks(if component is :ice { 24 + cold * growth * plan.interval / 10 } else { 48 })
+        })
+
+        offer(plan.now.grids.at(component), row_ticks, 250, :lend, prices)
+      })
+
+      plan = plan.next(offers, crowded.intervals)
+    }
+
+    plan.interval
+  })
+
+  expect last == 3
 }
