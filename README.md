@@ -122,7 +122,8 @@ separate nodes, which share nothing but messages. In each interval:
 3. Workers add up their parcels, compute, save, and report what each row took.
 4. Each leader bids to the other two, with a quote for every size of crew: its fastest grid, the
    time for an interval, and the pause to change over (src/deals.stet). Where a smaller crew's grid
-   would move fewer rows, it also quotes that one, with its spare workers idle.
+   would move fewer rows, it also quotes that one, with its spare workers idle. A quote only
+   names its grid, which is worked out again if the quote is taken.
 5. The leader of the slowest component picks the quotes that save the most after their cost, if any
    pay, and announces the next plan (src/plans.stet). With a forecast, it also works out each
    promising transfer's outlook (src/outlooks.stet). The plan carries what's left of any cooldown,
@@ -131,8 +132,11 @@ separate nodes, which share nothing but messages. In each interval:
 A node saves what others may rely on before it tells them, and keeps asking for what it lacks.
 
 A run of 720 by 1,440 cells, 120 workers and 100 intervals takes about 10 seconds, and about as long
-with its own timings as the forecast or with either report. The negotiation's time and memory grow
-with the square of the number of workers, and 5,000 take up to about 900 MB. An outlook takes a step
+with its own timings as the forecast or with either report. The negotiation's time grows with the
+square of the number of workers. With up to 10,000 rows of 12 cells and 40 intervals, 5,000 workers
+fit in 1 GB, whatever the crews and prices.
+
+An outlook takes a step
 for each change in the forecast that's still to come. So a forecast that changes in each of 20,000
 intervals, and refuses a transfer in each, makes a 3-second run take 40.
 

@@ -4,14 +4,14 @@ part of deals
 // Says that a lender never gains by losing a worker, since it could keep the worker idle.
 pub spec fn Offer.can_keep_workers(self) -> Bool {
   every change in @changes {
-    if change.grid.seats() < @stay.grid.seats() {
+    if change.seats < @stay.seats {
       any kept in @changes { kept.keeps_one_more(change) }
     }
   }
 }
 
 spec fn Quote.keeps_one_more(self, other: Quote) -> Bool {
-  @grid.seats() == other.grid.seats() + 1 and @ticks <= other.ticks and @pause <= other.pause
+  @seats == other.seats + 1 and @ticks <= other.ticks and @pause <= other.pause
 }
 
 // Says that a quote was offered, and is for the present crew unless a deal `may_transfer` workers.
@@ -23,8 +23,8 @@ pub spec fn Offer.is_eligible(
   may_transfer: Bool,
 ) -> Bool {
   @includes(quoted)
-    and (may_transfer or quoted.grid.seats() == @stay.grid.seats())
-    and (prospect is none or has_rows_from(quoted.grid, @stay.grid.seats()))
+    and (may_transfer or quoted.seats == @stay.seats)
+    and (prospect is none or quoted.employs_newcomers)
 }
 
 spec fn has_rows_from(grid: Grid, first_seat: Size) -> Bool {
@@ -44,7 +44,7 @@ spec fn predicted(
   measured = (before - max(ocean.ticks, max(air.ticks, ice.ticks))) * remaining
   ahead = prospect else return measured
   if transfers_in(offers, ocean, air, ice) == 0 { return measured }
-  sizes = Trio { ocean: ocean.grid.seats(), air: air.grid.seats(), ice: ice.grid.seats() }
+  sizes = Trio { ocean: ocean.seats, air: air.seats, ice: ice.seats }
   min(measured, ahead.highest(sizes))
 }
 
@@ -79,20 +79,18 @@ pub spec fn needs_every_transfer(offers: Trio<Offer>, deal: Deal, remaining: Int
 }
 
 spec fn Offer.borrows_one_fewer(self, fewer: Quote, taken: Quote) -> Bool {
-  @includes(fewer)
-    and @stay.grid.seats() <= fewer.grid.seats()
-    and fewer.grid.seats() == taken.grid.seats() - 1
+  @includes(fewer) and @stay.seats <= fewer.seats and fewer.seats == taken.seats - 1
 }
 
 spec fn transfers_in(offers: Trio<Offer>, ocean: Quote, air: Quote, ice: Quote) -> Int {
-  max(ocean.grid.seats() - offers.ocean.stay.grid.seats(), 0)
-    + max(air.grid.seats() - offers.air.stay.grid.seats(), 0)
-    + max(ice.grid.seats() - offers.ice.stay.grid.seats(), 0)
+  max(ocean.seats - offers.ocean.stay.seats, 0)
+    + max(air.seats - offers.air.stay.seats, 0)
+    + max(ice.seats - offers.ice.stay.seats, 0)
 }
 
 spec fn seats_everyone(offers: Trio<Offer>, ocean: Quote, air: Quote, ice: Quote) -> Bool {
-  ocean.grid.seats() + air.grid.seats() + ice.grid.seats()
-    == offers.ocean.stay.grid.seats() + offers.air.stay.grid.seats() + offers.ice.stay.grid.seats()
+  ocean.seats + air.seats + ice.seats
+    == offers.ocean.stay.seats + offers.air.stay.seats + offers.ice.stay.seats
 }
 
 // Says that three quotes make a deal that gains more than `best`, or as much with fewer transfers.
@@ -186,22 +184,48 @@ spec fn are_quotes_for(
   prices: Prices,
 ) -> Bool {
   every quoted in quotes {
-    quoted.grid.seats() == seats and quoted.is_true(current, row_ticks, prices)
+    quoted.seats == seats and quoted.is_true(current, row_ticks, prices)
   }
 }
 
-// A worker that stays with no rows changes neither the time nor the pause.
-proof fn idling_is_free(
-  other: Quote,
-  kept: Quote,
+// Says that a quote describes its layout, and that any seats beyond that are its component's own.
+pub spec fn Quote.is_true(self, current: Grid, row_ticks: [Ticks], prices: Prices) -> Bool {
+  @layout.known_grid(current, row_ticks) is some(grid)
+    and grid.seats() <= @seats <= max(grid.seats(), current.seats())
+    and Quote { ..self, seats: grid.seats() }.describes(grid, current, row_ticks, prices)
+}
+
+// Says that a grid is the quote's layout, with idle seats for the rest of its crew.
+pub spec fn Quote.names(self, grid: Grid, current: Grid, row_ticks: [Ticks]) -> Bool {
+  grid.seats() == @seats
+    and @layout.known_grid(current, row_ticks) is some(working)
+    and grid.only_adds_idle_seats(working)
+}
+
+// Workers that stay with no rows change neither the time nor the pause.
+pub proof fn idling_is_free(
+  quoted: Quote,
+  grid: Grid,
   current: Grid,
   row_ticks: [Ticks],
   prices: Prices,
 ) {
-  require other.is_true(current, row_ticks, prices), other.grid.seats() < current.seats()
-  require kept.grid.cuts == other.grid.cuts + [other.grid.rows()]
-  require kept.ticks == other.ticks, kept.pause == other.pause
-  claim kept.is_true(current, row_ticks, prices)
+  require quoted.is_true(current, row_ticks, prices), quoted.names(grid, current, row_ticks)
+  claim quoted.describes(grid, current, row_ticks, prices)
 
-  prove every row in 0..row_ticks.size { kept.grid.owner(row) == other.grid.owner(row) }
+  if quoted.layout.known_grid(current, row_ticks) is some(working) {
+    prove every row in 0..row_ticks.size { grid.owner(row) == working.owner(row) }
+    prove if grid.seats() == working.seats() { grid.cuts == working.cuts }
+    idle_seats_take_no_time(grid, working, row_ticks, grid.seats())
+  }
+}
+
+proof fn idle_seats_take_no_time(grid: Grid, working: Grid, row_ticks: [Ticks], seats: Int) {
+  require grid.only_adds_idle_seats(working), working.rows() == row_ticks.size
+  require 1 <= seats <= grid.seats()
+  decreases seats
+  claim grid.slowest_of(row_ticks, seats)
+    == working.slowest_of(row_ticks, min(seats, working.seats()))
+
+  if seats > 1 { idle_seats_take_no_time(grid, working, row_ticks, seats - 1) }
 }

@@ -15,34 +15,92 @@ pub type Policy =
 // How long a component pauses for each worker that joins it, and each row that changes owner.
 pub data Prices { worker: Amount, row: Amount }
 
-// On this grid, an interval is predicted to take `ticks`, after one `pause` to change over.
-pub data Quote { grid: Grid, ticks: Ticks, pause: Ticks }
+// With a crew of this many `seats`, an interval is predicted to take `ticks`, after one `pause` to
+// change over. A quote only names its grid, since an offer has one or more for every size of crew,
+// and with thousands of workers their grids would take gigabytes.
+pub data Quote {
+  seats: Size,
+  layout: Layout,
+  ticks: Ticks,
+  pause: Ticks,
+  employs_newcomers: Bool,  // whether each worker that would join is given rows
+}
 
-// `stay` is the quote for changing nothing, and `pace` is by the same measurements as the quotes.
-pub data Offer { stay: Quote, changes: List<Quote>, pace: Pace }
+pub type Layout =
+  | current               // the grid that the component has
+  | fastest(seats: Size)  // the fastest for the first seats, with any others idle
+
+// `stay` is the quote for changing nothing. The quotes and the `pace` are for these `row_ticks`.
+pub data Offer { row_ticks: List<Ticks>, stay: Quote, changes: List<Quote>, pace: Pace }
 
 // The saving is for the whole of the remaining run.
 pub data Deal { quotes: Trio<Quote>, saving: Int, cost: Int }
 
-// Says that a quote's time is that of its slowest block, and that its pause is the price of the
-// seats gained and the rows that change seat.
-pub spec fn Quote.is_true(self, current: Grid, row_ticks: [Ticks], prices: Prices) -> Bool {
+// Says that a quote's time is that of the grid's slowest block, and that its pause is the price of
+// the seats gained and the rows that change seat.
+pub spec fn Quote.describes(
+  self,
+  grid: Grid,
+  current: Grid,
+  row_ticks: [Ticks],
+  prices: Prices,
+) -> Bool {
   current.rows() == row_ticks.size
-    and @grid.rows() == row_ticks.size
-    and @ticks == @grid.slowest_of(row_ticks, @grid.seats())
+    and grid.rows() == row_ticks.size
+    and @seats == grid.seats()
+    and @ticks == grid.slowest_of(row_ticks, grid.seats())
     and @pause
-      == prices.worker * max(@grid.seats() - current.seats(), 0)
+      == prices.worker * max(grid.seats() - current.seats(), 0)
         + prices.row * range_list(0, row_ticks.size)
-          .count(row => current.owner(row) != @grid.owner(row))
+          .count(row => current.owner(row) != grid.owner(row))
+    and @employs_newcomers == has_rows_from(grid, current.seats())
 }
 
-fn quote(current: Grid, take grid: Grid, row_ticks: [Ticks], prices: Prices) -> Quote {
-  claim result.grid == old grid and result.is_true(current, row_ticks, prices)
+// To a proof, this is none if `balance` doesn't return.
+fn Layout.known_grid(self, current: Grid, row_ticks: [Ticks]) -> Grid? { @grid(current, row_ticks) }
 
+// Returns the grid without any idle seats after it.
+fn Layout.grid(self, current: Grid, row_ticks: [Ticks]) -> Grid {
+  match self {
+    :current => current
+    :fastest(seats) => balance(row_ticks, seats)
+  }
+}
+
+// Works out the grid that a quote names.
+pub fn Quote.grid(self, current: Grid, row_ticks: [Ticks]) -> Grid {
+  claim result.seats() == @seats and @names(result, current, row_ticks)
+
+  @layout.grid(current, row_ticks).with_idle_seats(@seats)
+}
+
+fn quote(layout: Layout, current: Grid, row_ticks: [Ticks], prices: Prices) -> Quote {
+  claim result.layout == layout and result.is_true(current, row_ticks, prices)
+  claim match layout {
+    :current => result.seats == current.seats()
+    :fastest(seats) => result.seats == seats and fastest_ticks(row_ticks, seats) == result.ticks
+  }
+
+  grid = layout.grid(current, row_ticks)
   joining = max(grid.seats() - current.seats(), 0)
-  pause = prices.worker * joining + prices.row * current.rows_moved(grid)
-  ticks = grid.ticks(row_ticks)
-  Quote { grid, ticks, pause }
+  Quote {
+    seats: grid.seats(),
+    layout,
+    ticks: grid.ticks(row_ticks),
+    pause: prices.worker * joining + prices.row * current.rows_moved(grid),
+    employs_newcomers: employs_from(grid, current.seats()),
+  }
+}
+
+fn employs_from(grid: Grid, first_seat: Size) -> Bool {
+  claim result == has_rows_from(grid, first_seat)
+
+  for seat in first_seat..grid.seats() {
+    block = grid.block(seat)
+    if block.first == block.end { return false }
+  }
+
+  true
 }
 
 // `row_ticks` is what each row was measured to take, and `workers` counts those of all components.
@@ -54,7 +112,9 @@ pub fn offer(
   prices: Prices,
 ) -> Offer {
   // Every quote is worked out from the measured ticks and the prices.
-  claim result.stay.grid == grid and result.stay.is_true(grid, row_ticks, prices)
+  claim result.row_ticks == row_ticks and result.stay.layout is :current
+  claim result.stay.describes(grid, grid, row_ticks, prices)
+    and result.stay.is_true(grid, row_ticks, prices)
   claim every change in result.changes { change.is_true(grid, row_ticks, prices) }
 
   claim is_pace_of(result.pace, row_ticks)
@@ -62,11 +122,9 @@ pub fn offer(
 
   // The policy decides which sizes of crew are quoted for.
   claim match policy {
-    :lend => every seats in 1..workers - 1 {
-      result.changes.any(change => change.grid.seats() == seats)
-    }
+    :lend => every seats in 1..workers - 1 { result.changes.any(change => change.seats == seats) }
     :reshape => result.changes.size > 0
-      and every change in result.changes { change.grid.seats() == grid.seats() }
+      and every change in result.changes { change.seats == grid.seats() }
     :fixed => result.changes.size == 0
   }
 
@@ -82,18 +140,18 @@ pub fn offer(
   for fewer_seats in 0..most_seats {
     invariant are_quotes_for(fewer_seats, latest, grid, row_ticks, prices)
     invariant if policy is :lend {
-      every seats in 1..fewer_seats + 1 { changes.any(change => change.grid.seats() == seats) }
+      every seats in 1..fewer_seats + 1 { changes.any(change => change.seats == seats) }
     } else {
       (changes.size > 0) == (fewer_seats >= grid.seats())
     }
 
     invariant every change in changes {
       if policy is not :lend {
-        change.grid.seats() == grid.seats()
-      } else if change.grid.seats() < min(fewer_seats, grid.seats()) {
+        change.seats == grid.seats()
+      } else if change.seats < min(fewer_seats, grid.seats()) {
         any kept in changes { kept.keeps_one_more(change) }
       } else {
-        change.grid.seats() >= grid.seats() or latest.has(change)
+        change.seats >= grid.seats() or latest.has(change)
       }
     }
 
@@ -102,7 +160,7 @@ pub fn offer(
     if policy is :lend or fewer_seats + 1 == grid.seats() { changes.extend(latest) }
   }
 
-  Offer { stay: quote(grid, grid, row_ticks, prices), changes, pace }
+  Offer { row_ticks, stay: quote(:current, grid, row_ticks, prices), changes, pace }
 }
 
 // Returns the quotes for one size of crew, given those for one worker `fewer`. The first is for the
@@ -124,15 +182,13 @@ fn quotes_for(
     }
   }
 
-  fastest = quote(current, balance(row_ticks, seats), row_ticks, prices)
+  fastest = quote(:fastest(seats), current, row_ticks, prices)
   if seats > current.seats() { return [fastest] }
 
   var quotes: List<Quote> = [fastest]
   for other in fewer {
     if other.pause < fastest.pause or other.ticks < fastest.ticks {
-      kept = Quote { ..other, grid: other.grid.with_idle_seat() }
-      proof if is_sound { idling_is_free(other, kept, current, row_ticks, prices) }
-      quotes.push(kept)
+      quotes.push(Quote { ..other, seats })
     }
   }
 
@@ -147,26 +203,12 @@ fn Offer.eligible_quotes(self, prospect: Prospect?, may_transfer: Bool) -> List<
   }
 
   var quotes = @quotes()
-  if not may_transfer {
-    quotes.retain(quoted => quoted.grid.seats() == @stay.grid.seats())
-  }
+  if not may_transfer { quotes.retain(quoted => quoted.seats == @stay.seats) }
 
   // An outlook only knows of crew sizes, so it could favor a worker that would have no rows for
   // now.
-  if prospect is not none { quotes.retain(quoted => @employs_newcomers(quoted)) }
+  if prospect is not none { quotes.retain(quoted => quoted.employs_newcomers) }
   quotes
-}
-
-// Whether each worker that would join the component is given rows.
-fn Offer.employs_newcomers(self, quoted: Quote) -> Bool {
-  claim result == has_rows_from(quoted.grid, @stay.grid.seats())
-
-  for seat in @stay.grid.seats()..quoted.grid.seats() {
-    block = quoted.grid.block(seat)
-    if block.first == block.end { return false }
-  }
-
-  true
 }
 
 // Returns the component that the others wait for. A tie goes to the first.
@@ -236,13 +278,13 @@ pub fn settle(
     needs_every_transfer(offers, deal, remaining)
   }
 
-  sizes = trio(component => offers.at(component).stay.grid.seats())
+  sizes = trio(component => offers.at(component).stay.seats)
   workers = sizes.ocean + sizes.air + sizes.ice
   current_ticks = offers.at(slowest(offers)).stay.ticks
   ocean_quotes = offers.ocean.eligible_quotes(prospect, may_transfer)
   air_quotes = offers.air.eligible_quotes(prospect, may_transfer)
   ice_quotes = offers.ice.eligible_quotes(prospect, may_transfer)
-  ice_by_seats = ice_quotes.group_by(ice => ice.grid.seats())
+  ice_by_seats = ice_quotes.group_by(ice => ice.seats)
 
   var best: Deal? = none, best_gain = 0, best_transfers = 0
   for ocean_at, ocean in ocean_quotes {
@@ -278,7 +320,7 @@ pub fn settle(
         best,
       )
 
-      seats_left = Size.of(workers - ocean.grid.seats() - air.grid.seats()) else continue
+      seats_left = Size.of(workers - ocean.seats - air.seats) else continue
       fitting = ice_by_seats.get(seats_left) else continue
       for ice_at, ice in fitting {
         invariant is_tracked(offers, best, best_gain, best_transfers)
@@ -304,18 +346,14 @@ pub fn settle(
 
         var saving = (current_ticks - max(ocean.ticks, max(air.ticks, ice.ticks))) * remaining
         cost = ocean.pause + air.pause + ice.pause
-        transfers = max(ocean.grid.seats() - sizes.ocean, 0)
-          + max(air.grid.seats() - sizes.air, 0)
-          + max(ice.grid.seats() - sizes.ice, 0)
+        transfers = max(ocean.seats - sizes.ocean, 0)
+          + max(air.seats - sizes.air, 0)
+          + max(ice.seats - sizes.ice, 0)
 
         // An outlook is slow to work out, and can only lower the saving.
         if (saving - cost, -transfers) <= (best_gain, -best_transfers) { continue }
         if transfers > 0 and prospect is some(ahead) {
-          proposed = Trio {
-            ocean: ocean.grid.seats(),
-            air: air.grid.seats(),
-            ice: ice.grid.seats(),
-          }
+          proposed = Trio { ocean: ocean.seats, air: air.seats, ice: ice.seats }
 
           saving = Int(min(i128(saving), ahead.outlook(proposed)))
         }

@@ -18,7 +18,7 @@ fn offers_for(
   })
 }
 
-fn Deal.sizes(self) -> Trio<Size> { trio(component => @quotes.at(component).grid.seats()) }
+fn Deal.sizes(self) -> Trio<Size> { trio(component => @quotes.at(component).seats) }
 
 const slow_ice: Trio<Ticks> = Trio { ocean: 1, air: 1, ice: 10 }
 const spare_ocean: Trio<Size> = Trio { ocean: 2, air: 1, ice: 1 }
@@ -61,7 +61,7 @@ test "no worker is lent where moving rows does as well" {
 
   deal = settle(offers, 1) else panic("no deal")
   expect deal.sizes() == Trio { ocean: 2, air: 1, ice: 2 }
-  expect deal.quotes.ice.grid.cuts == [0, 1, 4]
+  expect deal.quotes.ice.grid(balance(even, 2), offers.ice.row_ticks).cuts == [0, 1, 4]
 }
 
 test "if workers can't be transferred, rows still move, though a transfer would gain more" {
@@ -76,7 +76,8 @@ test "if workers can't be transferred, rows still move, though a transfer would 
 
   deal = settle(offers, 1, may_transfer: false) else panic("no deal")
   expect deal.sizes() == Trio { ocean: 2, air: 1, ice: 2 }
-  expect deal.quotes.ice.grid.cuts == [0, 1, 4] and deal.saving == 9
+  expect deal.quotes.ice.grid(balance(even, 2), offers.ice.row_ticks).cuts == [0, 1, 4]
+    and deal.saving == 9
 }
 
 type Few = Int where 1 <= it <= 3
@@ -100,7 +101,7 @@ test "no other deal gains more" (
   for ocean in offers.ocean.quotes() {
     for air in offers.air.quotes() {
       for ice in offers.ice.quotes() {
-        if ocean.grid.seats() + air.grid.seats() + ice.grid.seats() != workers { continue }
+        if ocean.seats + air.seats + ice.seats != workers { continue }
         after = max(ocean.ticks, max(air.ticks, ice.ticks))
         best = max(best, (before - after) * remaining - ocean.pause - air.pause - ice.pause)
       }
@@ -117,8 +118,8 @@ fn settle_with(
   remaining: Size,
   cooldown: Cooldown = 0,
 ) -> Deal? {
-  sizes = trio(component => offers.at(component).stay.grid.seats())
-  world = World { rows: offers.ice.stay.grid.rows(), columns: 1, intervals: remaining + 1 }
+  sizes = trio(component => offers.at(component).stay.seats)
+  world = World { rows: offers.ice.row_ticks.size, columns: 1, intervals: remaining + 1 }
   forecast = Frozen.of(Forecast(lines, world, sizes.ocean + sizes.air + sizes.ice))
   measured = trio(component => offers.at(component).pace)
   settle(offers, remaining, Prospect { forecast, first: 2, sizes, measured, cooldown })
@@ -189,7 +190,11 @@ test "with a forecast, no other deal gains more, or as much with fewer transfers
   for ocean in offers.ocean.quotes() {
     for air in offers.air.quotes() {
       for ice in offers.ice.quotes() {
-        grids = [ocean.grid, air.grid, ice.grid]
+        grids = Component.all.map(component => {
+          current = balance([1, 1, 1, 1], sizes.at(component))
+          Trio { ocean, air, ice }.at(component).grid(current, offers.at(component).row_ticks)
+        })
+
         proposed = grids.map(grid => Int(grid.seats()))
         var joining = List<Block>()
         for part, grid in grids {

@@ -69,11 +69,17 @@ pub fn Grid.rows_moved(self, next: Grid) -> Size {
   moved
 }
 
-// Returns the same blocks, and an empty one after them.
-pub fn Grid.with_idle_seat(self) -> Grid {
-  claim result.cuts == @cuts + [@rows()]
+// Returns the same blocks, and enough empty ones after them to make this many `seats`.
+pub fn Grid.with_idle_seats(self, seats: Size) -> Grid {
+  require seats >= @seats()
+  claim result.seats() == seats and result.only_adds_idle_seats(self)
 
-  Grid { cuts: @cuts + [@rows()] }
+  Grid { cuts: @cuts + List.filled(seats - @seats(), @rows()) }
+}
+
+pub spec fn Grid.only_adds_idle_seats(self, working: Grid) -> Bool {
+  @seats() >= working.seats()
+    and every at, cut in @cuts { cut == working.cuts[min(at, working.seats())] }
 }
 
 // Returns a grid whose slowest block is as fast as can be.

@@ -91,12 +91,18 @@ pub fn Plan.next(
     none => result.now == @now
     some(deal) => was_offered(offers, deal.quotes)
       and pays(offers, deal, intervals - @interval, @prospect(offers, forecast, cooldown))
-      and result.now.grids == trio(component => deal.quotes.at(component).grid)
+      and every component: Component {
+        deal.quotes.at(component).names(
+          result.now.grids.at(component),
+          @now.grids.at(component),
+          offers.at(component).row_ticks,
+        )
+      }
   }
 
   // A cooldown holds transfers back until it's over, and holds nothing else back.
   claim if every component: Component {
-    offers.at(component).stay.grid == @now.grids.at(component)
+    offers.at(component).stay.seats == @now.grids.at(component).seats()
   } {
     result.cools_after(self, @busy_ticks(offers), cooldown)
   }
@@ -116,7 +122,7 @@ pub fn Plan.next(
     @prospect(offers, forecast, cooldown),
     may_transfer: left == 0,
   )
-  now = if deal is some(agreed) { @now.after(agreed) } else { @now }
+  now = if deal is some(agreed) { @now.after(agreed, offers) } else { @now }
   cooldown_left = if now.sizes() == @now.sizes() { left } else { cooldown }
   Plan { interval: @interval + 1, before: @now, now, deal, cooldown_left }
 }
@@ -153,8 +159,11 @@ pub fn Plan.prospect(
   }
 }
 
-fn Allocation.after(self, deal: Deal) -> Allocation {
-  grids = trio(component => deal.quotes.at(component).grid)
+fn Allocation.after(self, deal: Deal, offers: Trio<Offer>) -> Allocation {
+  grids = trio(component => {
+    deal.quotes.at(component).grid(@grids.at(component), offers.at(component).row_ticks)
+  })
+
   sizes = trio(component => CrewSize(grids.at(component).seats()))
   Allocation { roster: @roster.resized(sizes), grids }
 }

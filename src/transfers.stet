@@ -2,7 +2,7 @@
 // seats. Only proofs use this module.
 import ./climate { Ticks }
 import ./components { Component, Trio }
-import ./deals { Offer, Prices, offer }
+import ./deals { Offer, Prices, Quote, idling_is_free, offer }
 import ./grids { Grid }
 import ./leaders { Terms }
 import ./outlooks { Prospect, is_pace_of }
@@ -71,6 +71,21 @@ proof fn quote_is_price(before: Allocation, now: Allocation, component: Componen
 
   prove handed_over(before, now, component)
     == range_list(0, was.rows()).count(row => was.owner(row) != grid.owner(row))
+}
+
+proof fn pause_is_price(
+  quoted: Quote,
+  before: Allocation,
+  now: Allocation,
+  component: Component,
+  row_ticks: [Ticks],
+  prices: Prices,
+) {
+  require keeps_seats(before.roster.crews.at(component), now.roster.crews.at(component))
+  require quoted.describes(now.grids.at(component), before.grids.at(component), row_ticks, prices)
+  claim quoted.pause == price(before, now, component, prices)
+
+  quote_is_price(before, now, component, prices)
 }
 
 // An interval lasts as long as its slowest worker.
@@ -198,7 +213,8 @@ proof fn quote_is_true(
   spec grid = next.now.grids.at(component)
   claim was.rows() == row_ticks.size and grid.rows() == row_ticks.size
   claim next.pause(component) == price(plan.now, next.now, component, terms.prices)
-  claim offers.at(component).stay.grid == was and is_pace_of(offers.at(component).pace, row_ticks)
+  claim offers.at(component).stay.seats == was.seats()
+    and is_pace_of(offers.at(component).pace, row_ticks)
   claim if terms.policy is :lend {
     offers.at(component).pace.size == plan.now.roster.workers - 2
   } else {
@@ -213,9 +229,14 @@ proof fn quote_is_true(
   prove offer_after(plan, component, row_ticks, terms) == offers.at(component)
   if next.deal is some(deal) {
     prove offers.at(component).includes(deal.quotes.at(component))
-    prove deal.quotes.at(component).grid == grid
-    prove deal.quotes.at(component).is_true(was, row_ticks, terms.prices)
-    quote_is_price(plan.now, next.now, component, terms.prices)
-    prove deal.quotes.at(component).pause == price(plan.now, next.now, component, terms.prices)
+    idling_is_free(deal.quotes.at(component), grid, was, row_ticks, terms.prices)
+    pause_is_price(
+      deal.quotes.at(component),
+      plan.now,
+      next.now,
+      component,
+      row_ticks,
+      terms.prices,
+    )
   }
 }
