@@ -61,9 +61,15 @@ pub fn Grid.rows_moved(self, next: Grid) -> Size {
   require next.rows() == @rows()
   claim result == range_list(0, @rows()).count(row => @owner(row) != next.owner(row))
 
-  var moved = 0
+  // Every quote needs this, so it steps through the blocks and doesn't search for each row's owner.
+  var moved = 0, seat = 0
   for row in 0..@rows() {
-    if @owner(row) != next.owner(row) { moved += 1 }
+    invariant 0 <= seat < @seats() and @cuts[seat] <= row
+    invariant moved == range_list(0, row).count(done => @owner(done) != next.owner(done))
+
+    while @cuts[seat + 1] <= row { seat += 1 }
+    prove seat == @owner(row)
+    if seat >= next.seats() or not next.block(seat).has(row) { moved += 1 }
   }
 
   moved
