@@ -22,7 +22,7 @@ without=$(cat seconds)
 foresee() {
   seq "$intervals" | awk "{ print $2 }" > forecast.csv
   run --forecast forecast.csv --cooldown "$1"
-  echo "$(cat seconds) seconds against $without, with a cooldown of $1, for $2"
+  printf "%s seconds against %s, with a cooldown of %s, for %s\n" "$(cat seconds)" "$without" "$1" "$2"
   awk -v without="$without" '$1 > 3 * without { exit 1 }' seconds
 }
 
@@ -30,3 +30,11 @@ for cooldown in 0 1000000000; do
   foresee "$cooldown" '$1 ",ice," 12 + $1 % 2'
   test "$(wc -l < out)" = 1
 done
+
+# These are drawn, so nothing can be gained by finding a repeat. They have noise, a trend, rare
+# storms, heavy ice that ends halfway, and a line for every component.
+foresee 0 '$1 ",ice," 1 + int(rand() * 40)'
+foresee 100000 '$1 ",ice," int($1 / 100 + rand() * 10)'
+foresee 10000 '$1 ",ice," (rand() < 0.01 ? 300 : 10 + int(rand() * 5))'
+foresee 1000000000 '$1 ",ice," ($1 < '$((intervals / 2))' ? 20 : 1) + int(rand() * 5)'
+foresee 0 '$1 ",ice," 12 + int(rand() * 2) "\n" $1 ",air," 30 + int(rand() * 7) "\n" $1 ",ocean," 45 + int(rand() * 5)'
