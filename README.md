@@ -136,9 +136,18 @@ with its own timings as the forecast or with either report. The negotiation's ti
 square of the number of workers. With up to 10,000 rows of 12 cells and 40 intervals, 5,000 workers
 fit in 1 GB, whatever the crews and prices.
 
-An outlook takes a step
-for each change in the forecast that's still to come. So a forecast that changes in each of 20,000
-intervals, and refuses a transfer in each, makes a 3-second run take 40.
+**A forecast** that changes in every interval usually adds little. With 360 rows, 120 workers and 5,000
+intervals, a run takes about 20 seconds with no forecast, and little more if the ice's line changes
+each time, with or without a cooldown. An outlook takes a step for each change that's still to come,
+but most transfers are ruled out together, because one of their crews is too slow even on its own
+(src/surveys.stet). These can still make a forecast slow:
+- **Components that take turns to be the slowest,** while the measurements keep asking for transfers
+  that the forecast refuses. No one crew rules those out, so each needs its outlook. If a different
+  component is by far the slowest in every interval, that run takes minutes.
+- **Very many changes,** since the time grows with the square of their number. With the default world
+  and 20,000 intervals, a change in each that refuses a transfer makes a 5-second run take 16.
+- **Many lines with many workers and rows,** since each line's fastest grid is found for every size of
+  crew, before the run starts. `--report transfers` does that for the run's own timings too.
 
 ## What's proved, and what isn't
 
@@ -178,7 +187,8 @@ allocations, and not just those that the leaders would choose.
 - Without a forecast, no worker is transferred needlessly: a deal would gain less if a borrower took
   any of its quotes for one worker fewer, and the lender kept that worker.
 - A forecast's line holds until its component's next, and an outlook is the highest running total
-  that counts, for any cooldown (src/running_totals.stet).
+  that counts, for any cooldown (src/running_totals.stet). Ruling transfers out together never passes
+  over a better deal (src/surveys.stet).
 - With a run's own timings as its forecast, each transfer's hindsight exceeds its cost, whatever the
   cooldown (src/reports.stet). That's proved when the forecast and hindsight use the same figures,
   for every component and interval, and the same cooldown. That the `timings` report, read back,
@@ -219,3 +229,5 @@ interval, and a worker only adds up parcels for its own rows and for the interva
   silent and loses all that it hadn't saved.
 - That each option reaches the run, which forecast files are refused, the times spent computing,
   waiting and delayed, and the printed reports.
+- The memory that 5,000 workers take, and the time that a forecast adds. The scripts in slow/ try
+  those at full size, with `PROGRAM` set to the built program's whole path.

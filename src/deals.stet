@@ -5,7 +5,7 @@ part bargains
 import ./climate { Amount, Ticks }
 import ./components { Component, Trio, trio }
 import ./grids { Grid, balance }
-import ./outlooks { Pace, Prospect, fastest_ticks, is_pace_of }
+import ./outlooks { Pace, Prospect, Survey, fastest_ticks, is_pace_of }
 
 pub type Policy =
   | lend     // lend workers and reshape grids
@@ -287,8 +287,10 @@ pub fn settle(
   ice_by_seats = ice_quotes.group_by(ice => ice.seats)
 
   var best: Deal? = none, best_gain = 0, best_transfers = 0
+  var survey: Survey? = none  // It takes a step for each stretch, so it waits until it's needed.
   for ocean_at, ocean in ocean_quotes {
     invariant is_tracked(offers, best, best_gain, best_transfers)
+    invariant survey is none or survey?.prospect == prospect
     invariant none_beats(
       offers,
       ocean_quotes[..ocean_at],
@@ -301,6 +303,7 @@ pub fn settle(
 
     for air_at, air in air_quotes {
       invariant is_tracked(offers, best, best_gain, best_transfers)
+      invariant survey is none or survey?.prospect == prospect
       invariant none_beats(
         offers,
         ocean_quotes[..ocean_at],
@@ -324,6 +327,7 @@ pub fn settle(
       fitting = ice_by_seats.get(seats_left) else continue
       for ice_at, ice in fitting {
         invariant is_tracked(offers, best, best_gain, best_transfers)
+        invariant survey is none or survey?.prospect == prospect
         invariant none_beats(
           offers,
           ocean_quotes[..ocean_at],
@@ -354,8 +358,10 @@ pub fn settle(
         if (saving - cost, -transfers) <= (best_gain, -best_transfers) { continue }
         if transfers > 0 and prospect is some(ahead) {
           proposed = Trio { ocean: ocean.seats, air: air.seats, ice: ice.seats }
-
-          saving = Int(min(i128(saving), ahead.outlook(proposed)))
+          if survey is none { survey = Survey(ahead) }
+          edit begun = survey else panic("it has just been made")
+          outlook = begun.outlook(proposed, least: cost + max(best_gain, 1)) else continue
+          saving = Int(min(i128(saving), outlook))
         }
 
         if saving > cost and (saving - cost, -transfers) > (best_gain, -best_transfers) {

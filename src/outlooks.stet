@@ -1,5 +1,5 @@
 // What a change of crew sizes would save, if rows cost what a forecast says.
-part running_totals
+part running_totals, surveys
 
 import ./climate { Ticks, World }
 import ./components { Component, Trio, trio }
@@ -94,37 +94,48 @@ fn Prospect.stretches(self) -> List<Stretch> {
 pub fn Prospect.outlook(self, sizes: Trio<Size>) -> i128 {
   claim result == @highest(sizes)
 
-  stretches = @stretches()
+  @highest_total(@stretches(), :all(sizes))
+}
+
+// The crews that an interval waits for. If it only waited for one of a deal's, the deal would save
+// at least as much, so that gives a ceiling on its outlook.
+type Crews = all(Trio<Size>) | one(Component, seats: Size)
+
+fn Prospect.highest_total(self, stretches: [Stretch], crews: Crews) -> i128 {
+  proved require @is_divided(@first, stretches)
+  claim result == @highest_with(crews)
+
   var highest: i128 = 0, total: i128 = 0, left = @cooldown
   for at, stretch in reverse stretches {
     invariant highest >= 0
-    invariant @highest(sizes) == max(highest, total + @peak(@end_of(stretches, at), left, sizes))
+    invariant @highest_with(crews)
+      == max(highest, total + @peak(@end_of(stretches, at), left, crews))
 
+    expected = @forecast.intervals[stretch.first - 1]
+    length = match crews {
+      :all(sizes) => @length(expected, sizes)
+      :one(component, seats) => @crew_ticks(expected, component, seats)
+    }
+
+    // One crew's lengths would put off the end of the cooldown. A deal that has saved anything has
+    // taken less time than the present crews, so a ceiling can go by theirs.
+    cooling = if crews is :all(_) { length } else { stretch.present }
     count = stretch.end - stretch.first
-    length = @length(@forecast.intervals[stretch.first - 1], sizes)
-    saved = i128(stretch.present - length)
-    proof stretch_adds_up(
-      self,
-      stretch.first,
-      stretch.end,
-      left,
-      sizes,
-      stretch.present - length,
-      length,
-    )
+    saved = stretch.present - length
+    proof stretch_adds_up(self, stretch.first, stretch.end, left, crews, saved, cooling)
 
     // The total moves one way through a stretch, so only the first and last that count matter. The
     // last is where the next stretch starts from.
     if left == 0 {
       highest = max(highest, total)
-    } else if i128(length) * count >= left {
-      highest = max(highest, total + saved * left.ceil_div(length))
+    } else if i128(cooling) * count >= left {
+      highest = max(highest, total + i128(saved) * left.ceil_div(cooling))
       left = 0
     } else {
-      left -= length * count
+      left -= cooling * count
     }
 
-    total += saved * count
+    total += i128(saved) * count
   }
 
   max(highest, total)
@@ -133,14 +144,16 @@ pub fn Prospect.outlook(self, sizes: Trio<Size>) -> i128 {
 fn Prospect.length(self, expected: Expected, sizes: Trio<Size>) -> Ticks {
   claim result == @longest(expected.paces, sizes)
 
-  ticks = trio(component => {
-    fewer = sizes.at(component) - 1
-    if expected.paces.at(component) is some(pace) {
-      pace[fewer]
-    } else {
-      @measured.at(component)[fewer]
-    }
-  })
-
+  ticks = trio(component => @crew_ticks(expected, component, sizes.at(component)))
   max(ticks.ocean, max(ticks.air, ticks.ice))
+}
+
+fn Prospect.crew_ticks(self, expected: Expected, component: Component, seats: Size) -> Ticks {
+  claim result == @ticks(expected.paces, component, seats)
+
+  if expected.paces.at(component) is some(pace) {
+    pace[seats - 1]
+  } else {
+    @measured.at(component)[seats - 1]
+  }
 }

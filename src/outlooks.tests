@@ -96,3 +96,26 @@ test "an outlook is the plain model's" (
     cooldown,
   )
 }
+
+test "a survey refuses a crowd of transfers without working out their outlooks" {
+  // The ice is never the slowest, so no transfer to it saves anything.
+  lines: Lines =
+    Map.of_pairs(List.filled_by(50, at => ((Size(at + 1), Component.ice), [Ticks(1 + at % 2)])))
+  world = World { rows: 60, columns: 1, intervals: 50 }
+  var survey = Survey(Prospect {
+    forecast: Frozen.of(Forecast(lines, world, 30)),
+    first: 2,
+    sizes: Trio { ocean: 12, air: 12, ice: 6 },
+    measured: trio(_ => pace([9], 60, 30)),
+    cooldown: each(0, 1000, 1_000_000_000),
+  })
+
+  var outlooks = List<i128?>()
+  for ocean in 1..=12 {
+    for air in 1..=12 {
+      outlooks.push(survey.outlook(Trio { ocean, air, ice: 30 - ocean - air }, least: 1))
+    }
+  }
+
+  expect outlooks.count(outlook => outlook is not none) == deals_before_ceilings
+}

@@ -58,13 +58,27 @@ spec fn Prospect.longest(self, paces: Trio<Frozen<Pace>?>, sizes: Trio<Size>) ->
   )
 }
 
-spec fn Prospect.lasts(self, interval: Int, sizes: Trio<Size>) -> Int {
-  opaque
-
+spec fn Prospect.lasts(self, interval: Int, crews: Crews) -> Int {
   claim result >= 0
 
   expected = @forecast.intervals.get(interval - 1) else return 0
-  @longest(expected.paces, sizes)
+  match crews {
+    :all(sizes) => @longest(expected.paces, sizes)
+    :one(component, seats) => @ticks(expected.paces, component, seats)
+  }
+}
+
+spec fn Prospect.saved(self, interval: Int, crews: Crews) -> Int {
+  opaque
+
+  @lasts(interval, :all(@sizes)) - @lasts(interval, crews)
+}
+
+// How much of a cooldown passes in an interval.
+spec fn Prospect.cooling(self, interval: Int, crews: Crews) -> Int {
+  opaque
+
+  @lasts(interval, if crews is :all(_) { crews } else { :all(@sizes) })
 }
 
 // How long the intervals from `from` up to, but not including, `end` last with these crews.
@@ -72,7 +86,7 @@ spec fn Prospect.elapsed(self, from: Int, end: Int, sizes: Trio<Size>) -> Int {
   decreases end - from
   claim result >= 0
 
-  if from >= end { 0 } else { @lasts(from, sizes) + @elapsed(from + 1, end, sizes) }
+  if from >= end { 0 } else { @lasts(from, :all(sizes)) + @elapsed(from + 1, end, sizes) }
 }
 
 // The ticks saved over those intervals.
@@ -87,20 +101,19 @@ spec fn Prospect.counts(self, from: Int, end: Int, left: Int, sizes: Trio<Size>)
 }
 
 // The highest running total that counts, from an interval on.
-spec fn Prospect.peak(self, from: Int, left: Int, sizes: Trio<Size>) -> Int {
+spec fn Prospect.peak(self, from: Int, left: Int, crews: Crews) -> Int {
   decreases @forecast.intervals.size + 1 - from
   claim if left <= 0 { result >= 0 }
 
   if from > @forecast.intervals.size { return 0 }
-  length = @lasts(from, sizes)
-  kept = @lasts(from, @sizes) - length + @peak(from + 1, max(left - length, 0), sizes)
+  kept = @saved(from, crews) + @peak(from + 1, max(left - @cooling(from, crews), 0), crews)
   if left <= 0 { max(kept, 0) } else { kept }
 }
 
+spec fn Prospect.highest_with(self, crews: Crews) -> Int { max(@peak(@first, @cooldown, crews), 0) }
+
 // The outlook.
-pub spec fn Prospect.highest(self, sizes: Trio<Size>) -> Int {
-  max(@peak(@first, @cooldown, sizes), 0)
-}
+pub spec fn Prospect.highest(self, sizes: Trio<Size>) -> Int { @highest_with(:all(sizes)) }
 
 // No running total that counts exceeds the outlook, and one reaches it unless that's 0.
 pub proof fn outlook_is_highest_total(prospect: Prospect, sizes: Trio<Size>) {
@@ -126,7 +139,7 @@ pub proof fn outlook_is_highest_total(prospect: Prospect, sizes: Trio<Size>) {
 
 proof fn peak_is_highest_total(prospect: Prospect, from: Int, left: Int, sizes: Trio<Size>) {
   spec last = prospect.forecast.intervals.size
-  spec peak = prospect.peak(from, left, sizes)
+  spec peak = prospect.peak(from, left, :all(sizes))
 
   require from <= last + 1
   decreases last + 1 - from
@@ -141,7 +154,12 @@ proof fn peak_is_highest_total(prospect: Prospect, from: Int, left: Int, sizes: 
 
   prove prospect.running_total(from, from, sizes) == 0
   if from <= last {
-    peak_is_highest_total(prospect, from + 1, max(left - prospect.lasts(from, sizes), 0), sizes)
+    peak_is_highest_total(
+      prospect,
+      from + 1,
+      max(left - prospect.lasts(from, :all(sizes)), 0),
+      sizes,
+    )
   }
 }
 
@@ -178,32 +196,31 @@ proof fn stretch_adds_up(
   from: Int,
   end: Int,
   left: Int,
-  sizes: Trio<Size>,
+  crews: Crews,
   saved: Int,
-  length: Int,
+  cooling: Int,
 ) {
   spec count = end - from
-  spec kept = saved * count + prospect.peak(end, max(left - length * count, 0), sizes)
+  spec kept = saved * count + prospect.peak(end, max(left - cooling * count, 0), crews)
 
-  require from < end <= prospect.forecast.intervals.size + 1, left >= 0, length >= 0
+  require from < end <= prospect.forecast.intervals.size + 1, left >= 0, cooling >= 0
   require every interval in from..end {
-    prospect.lasts(interval, sizes) == length
-      and prospect.lasts(interval, prospect.sizes) == length + saved
+    prospect.saved(interval, crews) == saved and prospect.cooling(interval, crews) == cooling
   }
 
   decreases end - from
 
-  claim prospect.peak(from, left, sizes)
+  claim prospect.peak(from, left, crews)
     == if left == 0 {
       max(kept, 0)
-    } else if length * count >= left {
-      max(kept, saved * left.ceil_div(length))
+    } else if cooling * count >= left {
+      max(kept, saved * left.ceil_div(cooling))
     } else {
       kept
     }
 
   if from + 1 < end {
-    stretch_adds_up(prospect, from + 1, end, max(left - length, 0), sizes, saved, length)
+    stretch_adds_up(prospect, from + 1, end, max(left - cooling, 0), crews, saved, cooling)
   }
 }
 
@@ -224,9 +241,9 @@ pub proof fn measurements_are_unused(one: Prospect, other: Prospect, sizes: Trio
 proof fn peaks_agree(one: Prospect, other: Prospect, from: Int, left: Int, sizes: Trio<Size>) {
   require one.forecast.is_complete(), one.forecast == other.forecast, one.sizes == other.sizes
   decreases one.forecast.intervals.size + 1 - from
-  claim one.peak(from, left, sizes) == other.peak(from, left, sizes)
+  claim one.peak(from, left, :all(sizes)) == other.peak(from, left, :all(sizes))
 
   if from <= one.forecast.intervals.size {
-    peaks_agree(one, other, from + 1, max(left - one.lasts(from, sizes), 0), sizes)
+    peaks_agree(one, other, from + 1, max(left - one.lasts(from, :all(sizes)), 0), sizes)
   }
 }
