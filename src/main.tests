@@ -540,3 +540,22 @@ test "whatever the cooldown, hindsight is the plain model's, and with foresight 
     }
   })
 }
+
+const empty_forecast = CommandResult {
+  exit_code: 2,
+  stderr: "climate: forecast.csv: the forecast is empty\n",
+}
+
+test "the empty file that a failed run leaves is refused" with scenarios {
+  with_tool(() => {
+    expect run_with_forecast("", "") == empty_forecast
+    expect run_with_forecast("--policy fixed", "\r\n \n\n") == empty_forecast
+  })
+}
+
+test "a forecast whose lines are all beyond the run's end is accepted" with scenarios {
+  with_tool(() => {
+    expect run_with_forecast("--intervals 20 --report transfers", "900,ice,12")
+      == transfers(["2,5,4,3,154,912,4492", "11,4,4,4,152,480,1284", "14,4,3,5,168,413,1075"])
+  })
+}
