@@ -559,3 +559,34 @@ test "a forecast whose lines are all beyond the run's end is accepted" with scen
       == transfers(["2,5,4,3,154,912,4492", "11,4,4,4,152,480,1284", "14,4,3,5,168,413,1075"])
   })
 }
+
+table Piece | bytes: Str {
+  line_feed | "\n"
+  crlf      | "\r\n"
+  space     | " "
+  tab       | "\t"
+}
+
+test "whatever the options, a forecast is refused as empty just when it has only blank lines" (
+  before: List<Piece>,
+  interval: Cheap?,
+  after: List<Piece>,
+  has_mark: Bool,
+  policy: Policy,
+  output: Few,
+) with scenarios {
+  mark = if has_mark { "\u{feff}" } else { "" }
+  var forecast = mark + before.map(piece => piece.bytes).join("")
+  if interval is some(number) { forecast += "\n{number + 1},ice,3\n" }
+  forecast += after.map(piece => piece.bytes).join("")
+  asked =
+    ["", "--compare", "--report summary", "--report timings", "--report transfers"][output - 1]
+  with_tool(() => {
+    result = run_with_forecast("{small} --policy {policy} {asked}", forecast)
+    if interval is none {
+      expect result == empty_forecast
+    } else {
+      expect result.exit_code == 0 and result.stdout != "" and result.stderr == ""
+    }
+  })
+}
