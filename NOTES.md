@@ -42,8 +42,8 @@ None.
 - Workers are numbered from w0 in the order ocean, air, ice. A leader isn't a worker, and has no rows.
 - A worker may have no rows, if no quote for using it would pay. It's shown as idle. A worker is never
   transferred only to be idle.
-- An empty forecast is still a forecast: each transfer has to pay against the fastest grids of the
-  present crews, and not just against their present grids.
+- A forecast whose lines are all beyond the run's end is still a forecast: each transfer has to pay
+  against the fastest grids of the present crews, and not just against their present grids.
 - A forecast's numbers are plain digits, with no sign or spaces. A line of only white space is blank,
   and a byte-order mark is ignored. The file is checked under every policy.
 - The models pass whole units of water around, so that a lost or repeated message would show.

@@ -90,7 +90,12 @@ A first run can tell a second what's coming. The second makes none of those tran
 that component's next. Where none holds, rows are expected to cost what they were just measured to.
 Lines come in any order, and may end in CRLF. Blank ones are skipped, and those beyond the run's end
 are checked but unused. A malformed line, or a second for the same interval and component, is refused
-by its number.
+by its number. So that a failed first run can't spoil a second, a file with no lines, or only blank
+ones, is refused as empty under every policy.
+
+**A file that was cut short can pass for a shorter forecast,** with no warning. Its last lines hold for
+the rest of the run, and `20,ice,281,257,…` cut to `20,ice,28` is read as 28 for every row. So check
+that the first run exited with 0 before you use its timings.
 
 **A deal's outlook** compares each remaining interval's length with the present crew sizes and with
 the deal's, when every component is on its fastest grid for that interval's forecast. The running total

@@ -76,8 +76,11 @@ fn Options.setup(self, lines: Lines?) -> Setup {
 }
 
 type BadLine { number: Int, problem: forecast_files.Problem }
+type EmptyForecast {}
 
 fn read_forecast(path: Path, rows: Size) -> Lines {
+  claim if succeeds { not result.is_empty() }
+
   var lines: Lines = Map(), number = 0
   io.reader(path).each_line(line => {
     number += 1
@@ -86,6 +89,8 @@ fn read_forecast(path: Path, rows: Size) -> Lines {
     }
   })
 
+  // A run that fails leaves its timings file empty.
+  if lines.is_empty() { fail EmptyForecast {} }
   lines
 }
 
@@ -112,6 +117,7 @@ fn main() -> u8 {
     lines = read_forecast(file.path(), options.rows) catch e {
       return match e {
         BadLine(bad) => io.report(2, "climate: {file}: line {bad.number}: {bad.problem.message}")
+        EmptyForecast(_) => io.report(2, "climate: {file}: the forecast is empty")
         io.Error(reason) => io.report(2, "climate: {reason}")
       }
     }

@@ -319,12 +319,14 @@ test "a comparison lends by the forecast, whichever policy was asked for" with s
   })
 }
 
-test "an empty forecast still holds a transfer to the present crews' fastest grids" with scenarios {
+test "a forecast with no line in the run still holds a transfer to the present crews' fastest grids"
+    with scenarios {
   arguments =
     "--intervals 114 --thaw 40 --ocean 6 --air 6 --ice 6 --worker-cost 5000 --report transfers"
   with_tool(() => {
     expect run_command(arguments).stdout.contains("\n31,3,3,12,")
-    expect run_with_forecast(arguments, "").stdout.contains("\n26,4,3,11,10106,10591,1628\n34,")
+    expect run_with_forecast(arguments, "115,ice,1").stdout
+      .contains("\n26,4,3,11,10106,10591,1628\n34,")
   })
 }
 
