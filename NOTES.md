@@ -24,8 +24,9 @@ None.
 
 ## Other rules
 - A saving is predicted by assuming that each row will go on costing what it cost in the last
-  interval. So a growing ice sheet gets its workers a little late, and lending can be slower than
-  doing nothing. A forecast only lowers a transfer's predicted saving, to its outlook if that's less.
+  interval. So a growing ice sheet gets its workers a little late, and lending or only moving rows
+  can be slower than doing nothing. A forecast only lowers a transfer's predicted saving, to its
+  outlook if that's less.
 - A saving is judged for a whole deal, which may move several workers. The deal with the greatest
   predicted saving after its cost is taken, of those that the cooldown allows.
 - Each interval counts toward a cooldown for as long as the component that took longest to regrid and

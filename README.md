@@ -31,6 +31,11 @@ Then come a table of the intervals, each component's time, and the fields. `--co
 `reshape` only moves rows within a component, and `fixed` changes nothing. test/small.out has the
 whole output of a small run.
 
+**Lending can make a run slower, and so can only moving rows,** since a deal's saving assumes that rows
+will go on costing what they just did. `--rows 360 --ocean 200 --air 200 --ice 200 --row-cost 10` takes
+39,616 ticks under `reshape`, and 22,211 under `fixed`. No forecast or cooldown checks a deal that only
+moves rows, and `--report transfers` omits it. `--compare` shows the loss.
+
 All times are simulated ticks. A component is *computing* for as long as its slowest worker, and
 *regridding* while it takes on workers and moves rows. It's *waiting* from when its last worker
 finishes an interval until every component's has. The rest of the run, it's *delayed* by messages
@@ -202,9 +207,9 @@ allocations, and not just those that the leaders would choose.
 **Where the proofs stop:**
 - They don't say that a run finishes. One that hung, panicked or stopped at a check below would
   break no claim. Nor do they say that a worker is ever lent.
-- They don't say that a transfer makes the run faster, even if its hindsight exceeds its cost.
-  Outlooks and hindsight assume the fastest grids, and that workers are given back at the best time
-  and for nothing.
+- They don't say that any deal makes the run faster, whether it only moves rows or is a transfer whose
+  hindsight exceeds its cost. Outlooks and hindsight assume the fastest grids, and that workers are
+  given back for nothing, at the best time that the cooldown allows.
 - A deal is only the best of what was quoted. Another grid may be better, as NOTES.md explains.
 - They don't cover the waiting and elapsed times, the options, reading a forecast file or the
   printing.

@@ -592,3 +592,21 @@ test "whatever the options, a forecast is refused as empty just when it has only
     }
   })
 }
+
+test "only moving rows can slow a run, which a comparison shows and nothing else checks"
+    with scenarios {
+  set_time_limit(120s)
+  arguments = "--rows 360 --ocean 200 --air 200 --ice 200 --row-cost 10"
+  with_tool(() => {
+    expect run_with_forecast(
+      "{arguments} --cooldown 1000000000 --compare",
+      own_timings("{arguments} --policy fixed"),
+    ).stdout
+      .contains("""
+        lend           35379      36320        100    39616
+        reshape        35379      36320        100    39616
+        fixed          17964      18911        100    22211
+        """)
+    expect run_command("{arguments} --report transfers") == transfers([])
+  })
+}
