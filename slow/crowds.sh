@@ -1,6 +1,6 @@
 #!/bin/sh
 # Runs the built program, $PROGRAM, with 5,000 workers, which have to fit in 1 GB whatever the crews
-# and prices. This takes about a quarter of an hour, and needs GNU time.
+# and prices. This takes about five minutes, and needs GNU time.
 set -eu
 
 kilobytes=$(mktemp)

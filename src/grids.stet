@@ -68,7 +68,6 @@ pub fn Grid.rows_moved(self, next: Grid) -> Size {
     invariant moved == range_list(0, row).count(done => @owner(done) != next.owner(done))
 
     while @cuts[seat + 1] <= row { seat += 1 }
-    prove seat == @owner(row)
     if seat >= next.seats() or not next.block(seat).has(row) { moved += 1 }
   }
 

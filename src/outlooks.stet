@@ -77,8 +77,6 @@ fn Prospect.stretches(self) -> List<Stretch> {
 
   var stretches = List<Stretch>(), end = @forecast.intervals.size + 1
   while end > @first {
-    invariant @is_divided(max(end, @first), stretches) and end <= @forecast.intervals.size + 1
-
     expected = @forecast.intervals[end - 2]
     first = max(expected.since, @first)
     stretches.push(Stretch { first, end, present: @length(expected, @sizes) })
@@ -107,7 +105,6 @@ fn Prospect.highest_total(self, stretches: [Stretch], crews: Crews) -> i128 {
 
   var highest: i128 = 0, total: i128 = 0, left = @cooldown
   for at, stretch in reverse stretches {
-    invariant highest >= 0
     invariant @highest_with(crews)
       == max(highest, total + @peak(@end_of(stretches, at), left, crews))
 

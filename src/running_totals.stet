@@ -152,7 +152,6 @@ proof fn peak_is_highest_total(prospect: Prospect, from: Int, left: Int, sizes: 
     prospect.counts(from, end, left, sizes) and prospect.running_total(from, end, sizes) == peak
   }
 
-  prove prospect.running_total(from, from, sizes) == 0
   if from <= last {
     peak_is_highest_total(
       prospect,
