@@ -144,18 +144,18 @@ A node saves what others may rely on before it tells them, and keeps asking for 
 A run of 720 by 1,440 cells, 120 workers and 100 intervals takes about 10 seconds, and about as long
 with its own timings as the forecast or with either report. The negotiation's time grows with the
 square of the number of workers. With up to 10,000 rows of 12 cells and 40 intervals, 5,000 workers
-fit in 1 GB, whatever the crews and prices.
+fit in 1 GB, whatever the crews and prices. Those in slow/crowds.sh take about 50 MB.
 
 **A forecast** that changes in every interval usually adds little. With 360 rows, 120 workers and 5,000
 intervals, a run takes about 20 seconds with no forecast, and little more if the ice's line changes
-each time, with or without a cooldown. An outlook takes a step for each change that's still to come,
-but most transfers are ruled out together, because one of their crews is too slow even on its own
-(src/surveys.stet). These can still make a forecast slow:
+each time, with or without a cooldown. If all three lines do, it takes about twice as long. An outlook
+takes a step for each change that's still to come, but most transfers are ruled out together, because
+one of their crews is too slow even on its own (src/surveys.stet). These can still make a forecast slow:
 - **Components that take turns to be the slowest,** while the measurements keep asking for transfers
   that the forecast refuses. No one crew rules those out, so each needs its outlook. If a different
   component is by far the slowest in every interval, that run takes minutes.
 - **Very many changes,** since the time grows with the square of their number. With the default world
-  and 20,000 intervals, a change in each that refuses a transfer makes a 5-second run take 16.
+  and 20,000 intervals, a change in each that refuses a transfer makes a 3-second run take 15.
 - **Many lines with many workers and rows,** since each line's fastest grid is found for every size of
   crew, before the run starts. `--report transfers` does that for the run's own timings too.
 

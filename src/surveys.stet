@@ -16,7 +16,7 @@ pub type Survey {
     }
   }
 
-// A deal's three ceilings take longer than its outlook, so they only pay among many deals.
+// A deal's ceilings take longer than its outlook, so they only pay among many deals.
 const deals_before_ceilings = 4
 
 pub fn Survey.new(prospect: Prospect) -> Survey {
@@ -40,6 +40,8 @@ pub fn Survey.outlook(edit self, sizes: Trio<Size>, least: Int) -> i128? {
 
   if @judged >= deals_before_ceilings {
     for component in Component.all {
+      // A crew that grows is seldom the one that's too slow, so its ceiling isn't worth a walk.
+      if sizes.at(component) > @prospect.sizes.at(component) { continue }
       proof ceiling_holds(@prospect, sizes, component)
       if @ceiling(component, sizes.at(component)) < least { return none }
     }
