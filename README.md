@@ -1,6 +1,6 @@
 # Ocean, Air and Ice
 
-Toy ocean, air and ice models run together on a simulated cluster, and exchange border values in
+Toy ocean, air and ice models run together on a simulated cluster, and exchange whole units of water in
 every interval. As the ice sheet grows, the others wait for it, so they lend it workers whenever
 that's predicted to save more than it costs. Nodes crash and messages get lost on the way. The
 command prints the allocations, the waiting time and the final integer fields.
@@ -40,6 +40,9 @@ All times are simulated ticks. A component is *computing* for as long as its slo
 *regridding* while it takes on workers and moves rows. It's *waiting* from when its last worker
 finishes an interval until every component's has. The rest of the run, it's *delayed* by messages
 and crashes.
+
+**A crashed worker holds up the whole run, even if it has no rows.** Nothing is replicated, and an
+interval only ends when every worker has reported.
 
 The exit code is 0 for a finished run, 1 if the run broke one of the rules below, 2 for a bad option
 or forecast, and 3 if the output couldn't be written. A closed pipe, as with `| head`, ends it quietly
