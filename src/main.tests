@@ -26,6 +26,48 @@ test "a small run's whole summary" with scenarios {
   })
 }
 
+const idle_lender = "--rows 6 --columns 2 --intervals 14 --thaw 10 --ocean 4 --air 2 --ice 1"
+  + " --worker-cost 10 --row-cost 1"
+
+const idle_lender_output: [u8] = embed "../test/idle_lender.out"
+
+test "an idle worker is lent, and the comparison shows what that saved" with scenarios {
+  with_tool(() => {
+    expect run_command("{idle_lender} --delay 1 --compare")
+      == CommandResult { stdout: idle_lender_output.utf8_lossy() }
+  })
+}
+
+const idle_lender_with_faults_output: [u8] = embed "../test/idle_lender_with_faults.out"
+
+test "a seed always gives the same faults and message counts" with scenarios {
+  rough = "--loss 25 --repeats 15 --crash-rate 10 --crash ice@90 --crash w3@40 --downtime 60"
+  with_tool(() => {
+    expect run_command("{idle_lender} {rough} --seed 8")
+      == CommandResult { stdout: idle_lender_with_faults_output.utf8_lossy() }
+  })
+}
+
+const reshaped_output: [u8] = embed "../test/reshaped.out"
+
+test "reshaping gives rows to an idle worker, and leaves another idle" with scenarios {
+  arguments = "--rows 6 --columns 2 --intervals 18 --thaw 11 --ocean 7 --air 7 --ice 5"
+  with_tool(() => {
+    expect run_command("{arguments} --row-cost 20 --policy reshape --delay 1")
+      == CommandResult { stdout: reshaped_output.utf8_lossy() }
+  })
+}
+
+const idle_crash_output: [u8] = embed "../test/idle_crash.out"
+
+test "a crashed worker holds up the run even if it has no rows" with scenarios {
+  arguments = "--rows 2 --columns 2 --intervals 3 --ocean 3 --air 1 --ice 1 --policy fixed"
+  with_tool(() => {
+    expect run_command("{arguments} --delay 1 --crash w2@5 --downtime 1000")
+      == CommandResult { stdout: idle_crash_output.utf8_lossy() }
+  })
+}
+
 test "faults change the timing but not the fields, and a seed repeats a run" with scenarios {
   rough = "{small} --loss 30 --repeats 20 --crash-rate 20"
   with_tool(() => {
@@ -164,6 +206,7 @@ test "a crash has to name a node that exists" with scenarios {
     expect run_command("{small} --crash w5@10 --crash ice@90").stdout.contains("Crashes: 2\n")
     expect run_command("{small} --crash w6@10")
       == refusal("--crash names a worker that doesn't exist")
+    expect run_command("--crash w12@10") == refusal("--crash names a worker that doesn't exist")
     expect run_command("--crash ice")
       == refusal("--crash must be a node and a tick, such as ice@500 or w3@500")
   })
@@ -273,6 +316,13 @@ test "a forecast of heavy ice brings no worker that today's rows can't pay for o
   })
 }
 
+test "a forecast that was cut short within a line passes for a shorter one" with scenarios {
+  with_tool(() => {
+    expect run_with_forecast("--intervals 30 --report transfers", "\u{feff}20,ice,28")
+      == transfers(["2,5,4,3,154,1392,10670", "12,4,4,4,150,744,4612", "14,4,3,5,168,354,2864"])
+  })
+}
+
 test "a bad forecast is refused, by its first bad line" with scenarios {
   (forecast, message) = each(
     (
@@ -283,6 +333,7 @@ test "a bad forecast is refused, by its first bad line" with scenarios {
       "5,ice,9,4,4,8\n5,air,36\n6,ice,7\n5,ice,7\n",
       "line 4: an earlier line has the same interval and component",
     ),
+    ("1,ice,1000000000\n2,ice,1000000001\n", "line 2: ticks must be 0 to 1000000000"),
   )
 
   policy = each(Policy.all)
@@ -493,6 +544,22 @@ test "transfers are still made when a cooldown outlasts a forecast's seasons" wi
       == transfers([
         "2,5,4,3,184,2832,23702", "11,4,4,4,156,2500,11574", "16,4,3,5,172,2070,5930",
         "22,3,3,6,164,288,4041", "42,4,3,5,176,432,2736",
+      ])
+  })
+}
+
+test "larger crews follow a forecast for all three components through a cooldown" with scenarios {
+  arguments = "--rows 60 --intervals 50 --thaw 35 --ocean 12 --air 9 --ice 3 --cooldown 1500"
+  seasons = List.filled_by(50, at => "{at + 1},ice,{[30, 140, 60][(at + 1) / 4 % 3]}\n")
+  with_tool(() => {
+    expect run_with_forecast(
+      "{arguments} --report transfers",
+      seasons.join("") + "25,air,80\n40,ocean,20\n",
+    )
+      == transfers([
+        "2,10,9,5,378,9408,25772", "6,10,8,6,228,2385,5590", "10,9,8,7,216,1763,3769",
+        "14,8,7,9,404,2368,5056", "17,7,6,11,396,544,2517", "23,5,7,12,432,1624,1044",
+        "42,6,10,8,672,864,864",
       ])
   })
 }
