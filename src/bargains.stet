@@ -1,5 +1,69 @@
-// What makes a deal the best one, and why the best one transfers no worker in vain.
+// Which deals are allowed, what makes one the best, and why the best transfers no worker in vain.
+// Only claims and proofs use this part.
 part of deals
+
+// Says that these quotes could make a deal, whether or not it would pay.
+pub spec fn Negotiation.allows(self, quotes: Trio<Quote>) -> Bool {
+  @is_eligible(:ocean, quotes.ocean)
+    and @is_eligible(:air, quotes.air)
+    and @is_eligible(:ice, quotes.ice)
+    and quotes.ocean.seats + quotes.air.seats + quotes.ice.seats
+      == @offers.ocean.stay.seats + @offers.air.stay.seats + @offers.ice.stay.seats
+}
+
+// Says that a quote was offered, and is for the present crew unless workers may be transferred.
+// With a forecast, it also leaves no worker that joins without rows.
+spec fn Negotiation.is_eligible(self, component: Component, quoted: Quote) -> Bool {
+  @offers.at(component).includes(quoted)
+    and (@may_transfer or quoted.seats == @offers.at(component).stay.seats)
+    and (@prospect is none or quoted.employs_newcomers)
+}
+
+// The rule for a deal: its predicted saving has to exceed all of its pauses.
+pub spec fn Negotiation.pays(self, deal: Deal) -> Bool {
+  deal.saving == @predicted(deal.quotes)
+    and deal.cost == pauses(deal.quotes)
+    and deal.transfers == @transfers_in(deal.quotes)
+    and deal.saving > deal.cost
+}
+
+// An interval lasts as long as its slowest component, and the saving is what the quotes take off
+// that, over the remaining intervals. With a forecast, a transfer saves no more than its outlook.
+spec fn Negotiation.predicted(self, quotes: Trio<Quote>) -> Int {
+  before = max(@offers.ocean.stay.ticks, max(@offers.air.stay.ticks, @offers.ice.stay.ticks))
+  after = max(quotes.ocean.ticks, max(quotes.air.ticks, quotes.ice.ticks))
+  measured = (before - after) * @remaining
+  prospect = @prospect else return measured
+  if @transfers_in(quotes) == 0 { return measured }
+  sizes = Trio { ocean: quotes.ocean.seats, air: quotes.air.seats, ice: quotes.ice.seats }
+  min(measured, prospect.highest(sizes))
+}
+
+spec fn pauses(quotes: Trio<Quote>) -> Int {
+  quotes.ocean.pause + quotes.air.pause + quotes.ice.pause
+}
+
+spec fn Negotiation.gain(self, quotes: Trio<Quote>) -> Int { @predicted(quotes) - pauses(quotes) }
+
+spec fn Negotiation.transfers_in(self, quotes: Trio<Quote>) -> Int {
+  max(quotes.ocean.seats - @offers.ocean.stay.seats, 0)
+    + max(quotes.air.seats - @offers.air.stay.seats, 0)
+    + max(quotes.ice.seats - @offers.ice.stay.seats, 0)
+}
+
+// Says that these quotes are allowed, and gain more than `best`, or as much with fewer transfers.
+spec fn Negotiation.beats(self, quotes: Trio<Quote>, best: Deal?) -> Bool {
+  if not @allows(quotes) { return false }
+  deal = best else return @gain(quotes) > 0
+  @gain(quotes) > deal.saving - deal.cost
+    or (@gain(quotes) == deal.saving - deal.cost
+      and @transfers_in(quotes) < @transfers_in(deal.quotes))
+}
+
+// Says that no quotes make a better deal, or any that pays if there's none.
+pub spec fn Negotiation.is_best(self, best: Deal?) -> Bool {
+  every ocean: Quote, air: Quote, ice: Quote { not @beats(Trio { ocean, air, ice }, best) }
+}
 
 // Says that a lender never gains by losing a worker, since it could keep the worker idle.
 pub spec fn Offer.can_keep_workers(self) -> Bool {
@@ -10,70 +74,28 @@ pub spec fn Offer.can_keep_workers(self) -> Bool {
   }
 }
 
+spec fn Negotiation.can_keep_workers(self) -> Bool {
+  every component: Component { @offers.at(component).can_keep_workers() }
+}
+
 spec fn Quote.keeps_one_more(self, other: Quote) -> Bool {
   @seats == other.seats + 1 and @ticks <= other.ticks and @pause <= other.pause
 }
 
-// Says that a quote was offered, and is for the present crew unless a deal `may_transfer` workers.
-// With a forecast, it also leaves no worker that joins without rows.
-pub spec fn Offer.is_eligible(
-  self,
-  quoted: Quote,
-  prospect: Prospect?,
-  may_transfer: Bool,
-) -> Bool {
-  @includes(quoted)
-    and (may_transfer or quoted.seats == @stay.seats)
-    and (prospect is none or quoted.employs_newcomers)
-}
-
-spec fn has_rows_from(grid: Grid, first_seat: Size) -> Bool {
-  every seat in first_seat..grid.seats() { grid.cuts[seat] < grid.cuts[seat + 1] }
-}
-
-// Returns what three quotes are predicted to save over the remaining intervals.
-spec fn predicted(
-  offers: Trio<Offer>,
-  ocean: Quote,
-  air: Quote,
-  ice: Quote,
-  remaining: Int,
-  prospect: Prospect?,
-) -> Int {
-  before = max(offers.ocean.stay.ticks, max(offers.air.stay.ticks, offers.ice.stay.ticks))
-  measured = (before - max(ocean.ticks, max(air.ticks, ice.ticks))) * remaining
-  ahead = prospect else return measured
-  if transfers_in(offers, ocean, air, ice) == 0 { return measured }
-  sizes = Trio { ocean: ocean.seats, air: air.seats, ice: ice.seats }
-  min(measured, ahead.highest(sizes))
-}
-
-// The same, after their pauses.
-spec fn gain(
-  offers: Trio<Offer>,
-  ocean: Quote,
-  air: Quote,
-  ice: Quote,
-  remaining: Int,
-  prospect: Prospect?,
-) -> Int {
-  predicted(offers, ocean, air, ice, remaining, prospect) - (ocean.pause + air.pause + ice.pause)
-}
-
-// Says that no worker rides along in a deal. It would gain less if a borrower took any of its
-// quotes for one worker fewer, and that worker stayed idle with its lender.
-pub spec fn needs_every_transfer(offers: Trio<Offer>, deal: Deal, remaining: Int) -> Bool {
-  (ocean, air, ice) = (deal.quotes.ocean, deal.quotes.air, deal.quotes.ice)
-  net = deal.saving - deal.cost
+// Says that no worker rides along in a deal. By the measurements, it would gain less if a borrower
+// took any of its quotes for one worker fewer, and that worker stayed idle with its lender.
+spec fn Negotiation.needs_every_transfer(self, deal: Deal) -> Bool {
+  quotes = deal.quotes
+  gained = deal.saving - deal.cost
   every fewer: Quote {
-    (if offers.ocean.borrows_one_fewer(fewer, ocean) {
-      gain(offers, fewer, air, ice, remaining, none) < net
+    (if @offers.ocean.borrows_one_fewer(fewer, quotes.ocean) {
+      @gain(Trio { ..quotes, ocean: fewer }) < gained
     })
-      and (if offers.air.borrows_one_fewer(fewer, air) {
-        gain(offers, ocean, fewer, ice, remaining, none) < net
+      and (if @offers.air.borrows_one_fewer(fewer, quotes.air) {
+        @gain(Trio { ..quotes, air: fewer }) < gained
       })
-      and (if offers.ice.borrows_one_fewer(fewer, ice) {
-        gain(offers, ocean, air, fewer, remaining, none) < net
+      and (if @offers.ice.borrows_one_fewer(fewer, quotes.ice) {
+        @gain(Trio { ..quotes, ice: fewer }) < gained
       })
   }
 }
@@ -82,97 +104,14 @@ spec fn Offer.borrows_one_fewer(self, fewer: Quote, taken: Quote) -> Bool {
   @includes(fewer) and @stay.seats <= fewer.seats and fewer.seats == taken.seats - 1
 }
 
-spec fn transfers_in(offers: Trio<Offer>, ocean: Quote, air: Quote, ice: Quote) -> Int {
-  max(ocean.seats - offers.ocean.stay.seats, 0)
-    + max(air.seats - offers.air.stay.seats, 0)
-    + max(ice.seats - offers.ice.stay.seats, 0)
+proof fn best_needs_every_transfer(negotiation: Negotiation, deal: Deal) {
+  require negotiation.prospect is none, negotiation.can_keep_workers()
+  require negotiation.allows(deal.quotes), negotiation.is_best(deal)
+  claim negotiation.needs_every_transfer(deal)
 }
 
-spec fn seats_everyone(offers: Trio<Offer>, ocean: Quote, air: Quote, ice: Quote) -> Bool {
-  ocean.seats + air.seats + ice.seats
-    == offers.ocean.stay.seats + offers.air.stay.seats + offers.ice.stay.seats
-}
-
-// Says that three quotes make a deal that gains more than `best`, or as much with fewer transfers.
-spec fn beats(
-  offers: Trio<Offer>,
-  ocean: Quote,
-  air: Quote,
-  ice: Quote,
-  remaining: Int,
-  prospect: Prospect?,
-  best: Deal?,
-) -> Bool {
-  if not seats_everyone(offers, ocean, air, ice) { return false }
-  gained = gain(offers, ocean, air, ice, remaining, prospect)
-  deal = best else return gained > 0
-  gained > deal.saving - deal.cost
-    or (gained == deal.saving - deal.cost
-      and transfers_in(offers, ocean, air, ice)
-        < transfers_in(offers, deal.quotes.ocean, deal.quotes.air, deal.quotes.ice))
-}
-
-// Says that no eligible quotes make a better deal, or any that pays if there's none.
-pub spec fn is_best(
-  offers: Trio<Offer>,
-  best: Deal?,
-  remaining: Int,
-  prospect: Prospect?,
-  may_transfer: Bool,
-) -> Bool {
-  every ocean: Quote, air: Quote, ice: Quote {
-    if offers.ocean.is_eligible(ocean, prospect, may_transfer)
-        and offers.air.is_eligible(air, prospect, may_transfer)
-        and offers.ice.is_eligible(ice, prospect, may_transfer) {
-      not beats(offers, ocean, air, ice, remaining, prospect, best)
-    }
-  }
-}
-
-proof fn best_needs_every_transfer(
-  offers: Trio<Offer>,
-  deal: Deal,
-  remaining: Size,
-  may_transfer: Bool,
-) {
-  require offers.ocean.can_keep_workers(),
-    offers.air.can_keep_workers(),
-    offers.ice.can_keep_workers()
-  require is_best(offers, deal, remaining, none, may_transfer)
-  require every component: Component {
-    offers.at(component).is_eligible(deal.quotes.at(component), none, may_transfer)
-  }
-
-  require seats_everyone(offers, deal.quotes.ocean, deal.quotes.air, deal.quotes.ice)
-  claim needs_every_transfer(offers, deal, remaining)
-}
-
-// Says that these are the gain and the transfers of the best deal so far.
-spec fn is_tracked(offers: Trio<Offer>, best: Deal?, gained: Int, transfers: Int) -> Bool {
-  deal = best else return gained == 0 and transfers == 0
-  (ocean, air, ice) = (deal.quotes.ocean, deal.quotes.air, deal.quotes.ice)
-  seats_everyone(offers, ocean, air, ice)
-    and gained > 0
-    and gained == deal.saving - deal.cost
-    and transfers == transfers_in(offers, ocean, air, ice)
-}
-
-spec fn none_beats(
-  offers: Trio<Offer>,
-  oceans: [Quote],
-  airs: [Quote],
-  ices: [Quote],
-  remaining: Int,
-  prospect: Prospect?,
-  best: Deal?,
-) -> Bool {
-  every ocean in oceans {
-    every air in airs {
-      every ice in ices {
-        not beats(offers, ocean, air, ice, remaining, prospect, best)
-      }
-    }
-  }
+spec fn has_rows_from(grid: Grid, first_seat: Size) -> Bool {
+  every seat in first_seat..grid.seats() { grid.cuts[seat] < grid.cuts[seat + 1] }
 }
 
 // Says that these are all true quotes for a crew of this size.

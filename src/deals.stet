@@ -1,6 +1,6 @@
 // The terms on which workers are lent. Each component offers quotes for every size of crew that it
 // would work with, and one quote from each offer makes a deal.
-part bargains
+part bargains, searches
 
 import ./climate { Amount, Ticks }
 import ./components { Component, Trio, trio }
@@ -33,8 +33,16 @@ pub type Layout =
 // `stay` is the quote for changing nothing. The quotes and the `pace` are for these `row_ticks`.
 pub data Offer { row_ticks: List<Ticks>, stay: Quote, changes: List<Quote>, pace: Pace }
 
-// The saving is for the whole of the remaining run.
-pub data Deal { quotes: Trio<Quote>, saving: Int, cost: Int }
+// The saving is for the whole of the remaining run, and `transfers` counts the workers that move.
+pub data Deal { quotes: Trio<Quote>, saving: Int, cost: Int, transfers: Int }
+
+// All that a deal is judged by, at the end of one interval.
+pub data Negotiation {
+  offers: read Trio<Offer>,
+  remaining: Size,      // how many intervals are still to come
+  prospect: Prospect?,  // how they look, if there's a forecast
+  may_transfer: Bool,   // false during a cooldown, when only rows may move
+}
 
 // Says that a quote's time is that of the grid's slowest block, and that its pause is the price of
 // the seats gained and the rows that change seat.
@@ -197,20 +205,6 @@ fn quotes_for(
 
 fn Offer.quotes(self) -> List<Quote> { [@stay] + @changes }
 
-fn Offer.eligible_quotes(self, prospect: Prospect?, may_transfer: Bool) -> List<Quote> {
-  claim every quoted: Quote {
-    result.has(quoted) == @is_eligible(quoted, prospect, may_transfer)
-  }
-
-  var quotes = @quotes()
-  if not may_transfer { quotes.retain(quoted => quoted.seats == @stay.seats) }
-
-  // An outlook only knows of crew sizes, so it could favor a worker that would have no rows for
-  // now.
-  if prospect is not none { quotes.retain(quoted => quoted.employs_newcomers) }
-  quotes
-}
-
 // Returns the component that the others wait for. A tie goes to the first.
 pub fn slowest(offers: Trio<Offer>) -> Component {
   ticks = trio(component => offers.at(component).stay.ticks)
@@ -223,159 +217,30 @@ pub fn slowest(offers: Trio<Offer>) -> Component {
   }
 }
 
-// The rule for a transfer: an interval lasts as long as its slowest component, and what the quotes
-// take off that, over the remaining intervals, has to exceed all of their pauses. With a
-// forecast, so does the outlook.
-pub spec fn pays(offers: Trio<Offer>, deal: Deal, remaining: Int, prospect: Prospect?) -> Bool {
-  quotes = deal.quotes
-  deal.saving == predicted(offers, quotes.ocean, quotes.air, quotes.ice, remaining, prospect)
-    and deal.cost == quotes.ocean.pause + quotes.air.pause + quotes.ice.pause
-    and deal.saving > deal.cost
-}
-
-pub spec fn was_offered(offers: Trio<Offer>, quotes: Trio<Quote>) -> Bool {
-  offers.ocean.includes(quotes.ocean)
-    and offers.air.includes(quotes.air)
-    and offers.ice.includes(quotes.ice)
-}
-
 pub spec fn Offer.includes(self, quoted: Quote) -> Bool { quoted == @stay or @changes.has(quoted) }
 
 // Returns the deal that saves the most after its cost, or none if no deal pays. Of equally good
-// deals, it takes one that transfers the fewest workers. With a `prospect`, a deal that transfers
-// workers is predicted to save no more than its outlook. Unless it `may_transfer`, it only moves
-// rows.
-pub fn settle(
-  offers: Trio<Offer>,
-  remaining: Size,
-  prospect: Prospect? = none,
-  may_transfer: Bool = true,
-) -> Deal? {
-  claim if result is some(deal) {
-    was_offered(offers, deal.quotes) and pays(offers, deal, remaining, prospect)
-  }
-
-  // A crew only changes if it may. With a forecast, every worker that's transferred is given rows.
-  claim if result is some(deal) {
-    every component: Component {
-      offers.at(component).is_eligible(deal.quotes.at(component), prospect, may_transfer)
-    }
-  }
+// deals, it takes one that transfers the fewest workers.
+pub fn Negotiation.settle(self) -> Deal? {
+  claim if result is some(deal) { @allows(deal.quotes) and @pays(deal) }
 
   // Nobody pauses for a change when the run is over, or for one that would slow it down.
   claim if result is some(deal) {
-    remaining > 0 and every component: Component {
-      deal.quotes.at(component).ticks < offers.at(slowest(offers)).stay.ticks
+    @remaining > 0 and every component: Component {
+      deal.quotes.at(component).ticks < @offers.at(slowest(@offers)).stay.ticks
     }
   }
 
   // No other choice of quotes is better, and no worker is transferred in vain. With a forecast, a
   // worker may be there for the outlook's sake.
-  claim is_best(offers, result, remaining, prospect, may_transfer)
-  claim if result is some(deal)
-      and prospect is none
-      and every component: Component { offers.at(component).can_keep_workers() } {
-    needs_every_transfer(offers, deal, remaining)
+  claim @is_best(result)
+  claim if result is some(deal) and @prospect is none and @can_keep_workers() {
+    @needs_every_transfer(deal)
   }
 
-  sizes = trio(component => offers.at(component).stay.seats)
-  workers = sizes.ocean + sizes.air + sizes.ice
-  current_ticks = offers.at(slowest(offers)).stay.ticks
-  ocean_quotes = offers.ocean.eligible_quotes(prospect, may_transfer)
-  air_quotes = offers.air.eligible_quotes(prospect, may_transfer)
-  ice_quotes = offers.ice.eligible_quotes(prospect, may_transfer)
-  ice_by_seats = ice_quotes.group_by(ice => ice.seats)
-
-  var best: Deal? = none, best_gain = 0, best_transfers = 0
-  var survey: Survey? = none  // It takes a step for each stretch, so it waits until it's needed.
-  for ocean_at, ocean in ocean_quotes {
-    invariant is_tracked(offers, best, best_gain, best_transfers)
-    invariant survey is none or survey?.prospect == prospect
-    invariant none_beats(
-      offers,
-      ocean_quotes[..ocean_at],
-      air_quotes,
-      ice_quotes,
-      remaining,
-      prospect,
-      best,
-    )
-
-    for air_at, air in air_quotes {
-      invariant is_tracked(offers, best, best_gain, best_transfers)
-      invariant survey is none or survey?.prospect == prospect
-      invariant none_beats(
-        offers,
-        ocean_quotes[..ocean_at],
-        air_quotes,
-        ice_quotes,
-        remaining,
-        prospect,
-        best,
-      )
-      invariant none_beats(
-        offers,
-        [ocean],
-        air_quotes[..air_at],
-        ice_quotes,
-        remaining,
-        prospect,
-        best,
-      )
-
-      seats_left = Size.of(workers - ocean.seats - air.seats) else continue
-      fitting = ice_by_seats.get(seats_left) else continue
-      for ice_at, ice in fitting {
-        invariant is_tracked(offers, best, best_gain, best_transfers)
-        invariant survey is none or survey?.prospect == prospect
-        invariant none_beats(
-          offers,
-          ocean_quotes[..ocean_at],
-          air_quotes,
-          ice_quotes,
-          remaining,
-          prospect,
-          best,
-        )
-        invariant none_beats(
-          offers,
-          [ocean],
-          air_quotes[..air_at],
-          ice_quotes,
-          remaining,
-          prospect,
-          best,
-        )
-        invariant none_beats(offers, [ocean], [air], fitting[..ice_at], remaining, prospect, best)
-
-        var saving = (current_ticks - max(ocean.ticks, max(air.ticks, ice.ticks))) * remaining
-        cost = ocean.pause + air.pause + ice.pause
-        transfers = max(ocean.seats - sizes.ocean, 0)
-          + max(air.seats - sizes.air, 0)
-          + max(ice.seats - sizes.ice, 0)
-
-        // An outlook is slow to work out, and can only lower the saving.
-        if (saving - cost, -transfers) <= (best_gain, -best_transfers) { continue }
-        if transfers > 0 and prospect is some(ahead) {
-          proposed = Trio { ocean: ocean.seats, air: air.seats, ice: ice.seats }
-          if survey is none { survey = Survey(ahead) }
-          edit begun = survey else panic("it has just been made")
-          outlook = begun.outlook(proposed, least: cost + max(best_gain, 1)) else continue
-          saving = Int(min(i128(saving), outlook))
-        }
-
-        if saving > cost and (saving - cost, -transfers) > (best_gain, -best_transfers) {
-          best = Deal { quotes: Trio { ocean, air, ice }, saving, cost }
-          (best_gain, best_transfers) = (saving - cost, transfers)
-        }
-      }
-    }
-  }
-
-  proof if best is some(deal)
-      and prospect is none
-      and every component: Component { offers.at(component).can_keep_workers() } {
-    best_needs_every_transfer(offers, deal, remaining, may_transfer)
+  best = @best_deal()
+  proof if best is some(deal) and @prospect is none and @can_keep_workers() {
+    best_needs_every_transfer(self, deal)
   }
 
   best

@@ -18,7 +18,10 @@ fn offers_for(
   })
 }
 
-fn Deal.sizes(self) -> Trio<Size> { trio(component => @quotes.at(component).seats) }
+// Settles offers with no forecast or cooldown.
+fn settle(offers: Trio<Offer>, remaining: Size) -> Deal? {
+  Negotiation { offers, remaining, prospect: none, may_transfer: true }.settle()
+}
 
 const slow_ice: Trio<Ticks> = Trio { ocean: 1, air: 1, ice: 10 }
 const spare_ocean: Trio<Size> = Trio { ocean: 2, air: 1, ice: 1 }
@@ -74,7 +77,8 @@ test "if workers can't be transferred, rows still move, though a transfer would 
 
   expect settle(offers, 1)?.sizes() == Trio { ocean: 1, air: 1, ice: 3 }
 
-  deal = settle(offers, 1, may_transfer: false) else panic("no deal")
+  cooling = Negotiation { offers, remaining: 1, prospect: none, may_transfer: false }
+  deal = cooling.settle() else panic("no deal")
   expect deal.sizes() == Trio { ocean: 2, air: 1, ice: 2 }
   expect deal.quotes.ice.grid(balance(even, 2), offers.ice.row_ticks).cuts == [0, 1, 4]
     and deal.saving == 9
@@ -122,7 +126,8 @@ fn settle_with(
   world = World { rows: offers.ice.row_ticks.size, columns: 1, intervals: remaining + 1 }
   forecast = Frozen.of(Forecast(lines, world, sizes.ocean + sizes.air + sizes.ice))
   measured = trio(component => offers.at(component).pace)
-  settle(offers, remaining, Prospect { forecast, first: 2, sizes, measured, cooldown })
+  prospect = Prospect { forecast, first: 2, sizes, measured, cooldown }
+  Negotiation { offers, remaining, prospect, may_transfer: true }.settle()
 }
 
 fn ice_from(interval: Size, ticks: Ticks) -> Lines { Map.of_pairs([((interval, :ice), [ticks])]) }
@@ -212,7 +217,7 @@ test "with a forecast, no other deal gains more, or as much with fewer transfers
 
         cost = ocean.pause + air.pause + ice.pause
         if saving > cost and (saving - cost, -joining.size) > best_rank {
-          best = Deal { quotes: Trio { ocean, air, ice }, saving, cost }
+          best = Deal { quotes: Trio { ocean, air, ice }, saving, cost, transfers: joining.size }
           best_rank = (saving - cost, -joining.size)
         }
       }

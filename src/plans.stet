@@ -1,7 +1,7 @@
 // What everyone does in an interval, and how a deal turns one interval's plan into the next.
 import ./climate { Positive, World }
 import ./components { Component, Trio, trio }
-import ./deals { Deal, Offer, is_best, pays, settle, was_offered }
+import ./deals { Deal, Negotiation, Offer }
 import ./grids { Block, Grid, balance }
 import ./outlooks { Forecast, Prospect }
 import ./rosters { CrewSize, Roster, WorkerId, keeps_seats, one_post }
@@ -79,6 +79,13 @@ pub fn Plan.next(
   forecast: Frozen<Forecast>? = none,
   cooldown: Cooldown = 0,
 ) -> Plan {
+  spec negotiation = Negotiation {
+    offers,
+    remaining: intervals - @interval,
+    prospect: @prospect(offers, forecast, cooldown),
+    may_transfer: @cooldown_left <= @busy_ticks(offers),
+  }
+
   require @interval < intervals
   claim result.interval == @interval + 1 and result.before == @now
   claim result.now.roster.workers == @now.roster.workers
@@ -89,8 +96,8 @@ pub fn Plan.next(
   // No worker or row moves unless the grids that are adopted were quoted on terms that pay.
   claim match result.deal {
     none => result.now == @now
-    some(deal) => was_offered(offers, deal.quotes)
-      and pays(offers, deal, intervals - @interval, @prospect(offers, forecast, cooldown))
+    some(deal) => negotiation.allows(deal.quotes)
+      and negotiation.pays(deal)
       and every component: Component {
         deal.quotes.at(component).names(
           result.now.grids.at(component),
@@ -107,21 +114,12 @@ pub fn Plan.next(
     result.cools_after(self, @busy_ticks(offers), cooldown)
   }
 
-  claim is_best(
-    offers,
-    result.deal,
-    intervals - @interval,
-    @prospect(offers, forecast, cooldown),
-    @cooldown_left <= @busy_ticks(offers),
-  )
+  claim negotiation.is_best(result.deal)
 
   left = max(@cooldown_left - @busy_ticks(offers), 0)
-  deal = settle(
-    offers,
-    intervals - @interval,
-    @prospect(offers, forecast, cooldown),
-    may_transfer: left == 0,
-  )
+  remaining = intervals - @interval
+  prospect = @prospect(offers, forecast, cooldown)
+  deal = Negotiation { offers, remaining, prospect, may_transfer: left == 0 }.settle()
   now = if deal is some(agreed) { @now.after(agreed, offers) } else { @now }
   cooldown_left = if now.sizes() == @now.sizes() { left } else { cooldown }
   Plan { interval: @interval + 1, before: @now, now, deal, cooldown_left }

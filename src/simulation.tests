@@ -1,7 +1,7 @@
 import ./climate { World }
 import ./components { trio }
 import ./crashes { Crash }
-import ./deals { Policy, Prices, offer, settle }
+import ./deals { Negotiation, Policy, Prices, offer }
 import ./foresight
 import ./model
 import ./networks { Percent }
@@ -208,11 +208,14 @@ fn Run.audit_cooldown(self, terms: Terms) -> List<Int> {
       )
     )
 
-    expect plan.deal == settle(
+    negotiation = Negotiation {
       offers,
-      world.intervals - done,
-      last.prospect(offers, terms.forecast, terms.cooldown),
-    )
+      remaining: world.intervals - done,
+      prospect: last.prospect(offers, terms.forecast, terms.cooldown),
+      may_transfer: true,
+    }
+
+    expect plan.deal == negotiation.settle()
     if plan.now.roster == plan.before.roster { continue }
     if transferred_at is some(then) { gaps.push(now - then) }
     transferred_at = now

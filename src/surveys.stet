@@ -5,11 +5,11 @@ part of outlooks
 
 pub type Survey {
   pub readonly prospect: Prospect,
-  stretches: List<Stretch>,
-  ceilings: Trio<List<i128?>>,  // for one worker, two workers and so on, once they're needed
-  judged: Size = 0,             // how many outlooks have been worked out
+  stretches: List<Stretch> = [],  // worked out for the first outlook, since there may be none
+  ceilings: Trio<List<i128?>>,    // for one worker, two workers and so on, once they're needed
+  judged: Size = 0,               // how many outlooks have been worked out
 }
-  claim @prospect.is_divided(@prospect.first, @stretches)
+  claim if @judged > 0 { @prospect.is_divided(@prospect.first, @stretches) }
   claim every component: Component {
     every fewer, ceiling in @ceilings.at(component) {
       ceiling is none or ceiling == @prospect.highest_with(:one(component, fewer + 1))
@@ -23,11 +23,7 @@ pub fn Survey.new(prospect: Prospect) -> Survey {
   claim result.prospect == prospect
 
   workers = prospect.sizes.ocean + prospect.sizes.air + prospect.sizes.ice
-  Survey {
-    prospect,
-    stretches: prospect.stretches(),
-    ceilings: trio(_ => List.filled<i128?>(workers - 2, none)),
-  }
+  Survey { prospect, ceilings: trio(_ => List.filled<i128?>(workers - 2, none)) }
 }
 
 // Returns the outlook with crews of these sizes, or none if it's known to be less than `least`.
@@ -38,6 +34,7 @@ pub fn Survey.outlook(edit self, sizes: Trio<Size>, least: Int) -> i128? {
     none => @prospect.highest(sizes) < least
   }
 
+  if @judged == 0 { @stretches = @prospect.stretches() }
   if @judged >= deals_before_ceilings {
     for component in Component.all {
       // A crew that grows is seldom the one that's too slow, so its ceiling isn't worth a walk.
@@ -52,6 +49,7 @@ pub fn Survey.outlook(edit self, sizes: Trio<Size>, least: Int) -> i128? {
 }
 
 fn Survey.ceiling(edit self, component: Component, seats: Size) -> i128 {
+  proved require @judged > 0
   claim @prospect == old @prospect and result == @prospect.highest_with(:one(component, seats))
 
   if @ceilings.at(component)[seats - 1] is some(known) { return known }
