@@ -3,7 +3,7 @@
 // for each row are added up, and the row drifts east. None of this knows about workers.
 part undivided
 
-import ./components { Component, downstream, upstream }
+import ./components { Component, Trio, downstream, upstream }
 
 // A count or a number of ticks from the command line. The bound keeps the arithmetic on any run
 // that fits in memory within 64 bits.
@@ -11,6 +11,9 @@ pub type Amount = Int where 0 <= it <= 1_000_000
 pub type Positive = Int where 1 <= it <= 1_000_000
 pub type Water = Int where 0 <= it
 pub type Ticks = Int where 0 <= it
+
+// What each row took in an interval.
+pub type Timings = Trio<List<Ticks>>
 
 // `thaw` is the first interval after the ice age, if that ever ends. Intervals count from 1.
 pub data World { rows: Positive, columns: Positive, intervals: Positive, thaw: Positive? = none }

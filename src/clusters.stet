@@ -3,10 +3,11 @@
 import ./climate { Row }
 import ./components { Component, Trio, trio }
 import ./courses { Course, is_final }
-import ./leaders { Leader, Terms }
+import ./leaders { Leader }
 import ./messages { Action, Message }
 import ./plans { Plan }
 import ./rosters { WorkerId }
+import ./terms { Terms }
 import ./workers { Worker }
 
 pub type Node = leader(Component) | worker(WorkerId)

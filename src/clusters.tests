@@ -3,9 +3,9 @@
 // step.
 import random
 import ./climate { World }
-import ./deals { Prices }
 import ./model
 import ./rosters { CrewSize }
+import ./terms { Prices }
 
 type Adversary {
   cluster: Cluster,

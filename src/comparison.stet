@@ -1,9 +1,8 @@
 // Runs the same world under each policy, to show what lending is worth.
 import ./components { Trio, trio }
-import ./deals { Policy }
-import ./leaders { Terms }
 import ./ledgers { Breach }
 import ./simulation { Run, Setup }
+import ./terms { Policy, Terms }
 
 pub data Score { policy: Policy, waiting: Trio<Int>, elapsed: Int }
 

@@ -1,7 +1,7 @@
 import ./climate { World }
 import ./components { Component }
-import ./deals { Prices }
 import ./networks { Links }
+import ./terms { Prices }
 
 const setup = Setup {
   terms: Terms {

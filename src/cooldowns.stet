@@ -4,7 +4,8 @@ import ./climate { World }
 import ./components { Component }
 import ./courses { Course, measured }
 import ./ledgers { Entry }
-import ./plans { Cooldown, Plan }
+import ./plans { Plan }
+import ./terms { Cooldown }
 import ./transfers { slowest_block }
 
 // Returns how long a plan's interval would last if messages took no time and nothing crashed.

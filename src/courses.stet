@@ -2,15 +2,15 @@
 // say. It follows from the terms and the first crews alone, so faults can't change it. Each node
 // claims that if it has only heard what the course allows, it only says what the course allows.
 // Only proofs use this module.
-import ./climate { Row, Ticks, World }
+import ./climate { Row, Ticks, Timings, World }
 import ./components { Component, Trio }
 import ./deals { Offer }
 import ./grids { Block }
-import ./leaders { Terms }
 import ./messages { Action, Bid, Message, Report, Shipment }
 import ./plans { Plan, Task }
 import ./rosters { CrewSize, WorkerId }
 import ./routes { are_measured, are_right, imports, is_shipment }
+import ./terms { Terms }
 import ./transfers { is_justified, moves_pay, offer_after, plan_after }
 
 pub data Course { terms: Terms, sizes: Trio<CrewSize> }
@@ -64,7 +64,7 @@ pub proof fn plans_join(course: Course, plan: Plan, next: Plan) {
   claim next.before == plan.now
 }
 
-pub spec fn all_measured(world: World, interval: Size) -> Trio<List<Ticks>> {
+pub spec fn all_measured(world: World, interval: Size) -> Timings {
   Trio {
     ocean: measured(world, interval, :ocean),
     air: measured(world, interval, :air),

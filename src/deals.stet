@@ -2,18 +2,12 @@
 // would work with, and one quote from each offer makes a deal.
 part bargains, searches
 
-import ./climate { Amount, Ticks }
+import ./climate { Ticks }
 import ./components { Component, Trio, trio }
+import ./forecasts { Pace, fastest_ticks, is_pace_of }
 import ./grids { Grid, balance }
-import ./outlooks { Pace, Prospect, Survey, fastest_ticks, is_pace_of }
-
-pub type Policy =
-  | lend     // lend workers and reshape grids
-  | reshape  // only move rows within a component
-  | fixed    // keep the first allocation
-
-// How long a component pauses for each worker that joins it, and each row that changes owner.
-pub data Prices { worker: Amount, row: Amount }
+import ./outlooks { Prospect, Survey }
+import ./terms { Policy, Prices }
 
 // With a crew of this many `seats`, an interval is predicted to take `ticks`, after one `pause` to
 // change over. A quote only names its grid, since an offer has one or more for every size of crew,

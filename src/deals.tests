@@ -1,8 +1,8 @@
 import ./climate { World }
+import ./forecasts { Forecast, Lines }
 import ./foresight
 import ./grids { Block }
-import ./outlooks { Forecast, Lines }
-import ./plans { Cooldown }
+import ./terms { Cooldown }
 
 // Makes the offers of components that have four rows each, of these costs, on even grids.
 fn offers_for(

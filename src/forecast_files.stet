@@ -1,7 +1,7 @@
 // Reads the lines of a forecast file, such as `40,ice,9,4,4,8`.
 import ./climate { Positive, Ticks }
 import ./components { Component }
-import ./outlooks { Lines }
+import ./forecasts { Lines }
 
 const most_ticks = 1_000_000_000
 

@@ -1,6 +1,6 @@
 // A plain model of a deal's outlook, in the ticket's words. It calls nothing of the program's, and
 // numbers the components as model.tests does.
-import ./outlooks { Lines }
+import ./forecasts { Lines }
 
 // `ticks` has a number for each row, or one for every row.
 pub data Line { interval: Int, part: Int, ticks: List<Int> }

@@ -1,25 +1,16 @@
 // The rules that a component's leader follows. In each interval it gives its workers the plan,
 // collects what they measured, and bids to the other two leaders. The leader of the slowest
 // component settles the three bids, and its verdict is the next plan.
-import ./climate { Row, Ticks, World }
+import ./climate { Row, Ticks }
 import ./components { Component, Trio }
 import ./courses { Course, is_final, measured, plans_go_on }
-import ./deals { Policy, Prices, offer, slowest }
+import ./deals { offer, slowest }
 import ./grids { Block }
 import ./messages { Action, Bid, Report, ToLeader }
-import ./outlooks { Forecast }
-import ./plans { Cooldown, Plan, Task }
+import ./plans { Plan, Task }
 import ./rosters { WorkerId, one_post }
 import ./routes { are_measured, are_right }
-
-// What all three leaders are told before the run.
-pub data Terms {
-  world: World,
-  policy: Policy,
-  prices: Prices,
-  forecast: Frozen<Forecast>? = none,
-  cooldown: Cooldown = 0,
-}
+import ./terms { Terms }
 
 pub type Leader { component: Component, terms: Terms, saved: Saved, memory: Memory = Memory {} }
 

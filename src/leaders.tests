@@ -1,6 +1,8 @@
+import ./climate { World }
 import ./components { trio }
+import ./terms { Prices }
 
-const terms = Terms {
+const lending = Terms {
   world: World { rows: 2, columns: 1, intervals: 9 },
   policy: :lend,
   prices: Prices { worker: 5, row: 1 },
@@ -8,8 +10,8 @@ const terms = Terms {
 
 // Workers 0 and 1 have the ocean, 2 has the air and 3 has the ice.
 fn new_leaders() -> Trio<Leader> {
-  plan = Frozen.of(Plan.first(terms.world, Trio { ocean: 2, air: 1, ice: 1 }))
-  trio(component => Leader(component, terms, plan))
+  plan = Frozen.of(Plan.first(lending.world, Trio { ocean: 2, air: 1, ice: 1 }))
+  trio(component => Leader(component, lending, plan))
 }
 
 fn Leader.hear(edit self, worker: WorkerId, row_ticks: List<Ticks>) -> List<Action> {

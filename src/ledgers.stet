@@ -3,15 +3,14 @@
 // it.
 part totals
 
-import ./climate { Row, Ticks, World }
+import ./climate { Row, Ticks, Timings, World }
 import ./components { Component, Trio, downstream, trio, upstream }
 import ./courses { Course, all_measured, plans_pay }
-import ./deals { Prices }
-import ./leaders { Terms }
 import ./messages { Message, Report }
-import ./plans { Cooldown, Plan, Task, one_owner }
+import ./plans { Plan, Task, one_owner }
 import ./rosters { WorkerId }
 import ./routes { imports }
+import ./terms { Cooldown, Prices, Terms }
 import ./transfers { is_justified }
 
 // Only a bug in the nodes can cause one of these.
@@ -35,9 +34,6 @@ pub data Share {
 }
 
 pub data Entry { plan: Frozen<Plan>, shares: Trio<Share> }
-
-// What each row took in an interval.
-pub type Timings = Trio<List<Ticks>>
 
 pub type Ledger {
   world: World,

@@ -5,15 +5,13 @@ import ./climate { Amount, Positive, World }
 import ./comparison
 import ./components { Trio }
 import ./crashes { Crash, Outages }
-import ./deals { Policy, Prices }
 import ./forecast_files
-import ./leaders { Terms }
+import ./forecasts { Forecast, Lines }
 import ./networks { Links, LossPercent, Percent }
-import ./outlooks { Forecast, Lines }
-import ./plans { Cooldown }
 import ./reports
 import ./simulation { Setup }
 import ./summary
+import ./terms { Cooldown, Policy, Prices, Terms }
 
 type Report = summary | timings | transfers
 

@@ -1,62 +1,10 @@
 // What a change of crew sizes would save, if rows cost what a forecast says.
 part running_totals, surveys
 
-import ./climate { Ticks, World }
+import ./climate { Ticks }
 import ./components { Component, Trio, trio }
-import ./grids { balance }
-import ./plans { Cooldown }
-
-// By the interval that it starts in, each line has a component's ticks for each row, or one number
-// for every row.
-pub type Lines = Map<(Size, Component), List<Ticks>>
-
-// How long a component's interval takes on its fastest grid, with one worker, two workers and so
-// on.
-pub type Pace = List<Ticks>
-
-// The paces are worked out once, since every negotiation looks at all the intervals to come.
-pub type Forecast { intervals: List<Expected> }
-  claim are_stretches(@intervals)
-
-// A pace is none where no line holds. All three have been the same since the interval `since`.
-type Expected { paces: Trio<Frozen<Pace>?>, since: Size }
-
-// `workers` counts those of all components.
-pub fn Forecast.new(lines: Lines, world: World, workers: Size) -> Forecast {
-  // Each line holds from its interval until its component's next.
-  claim result.intervals.size == world.intervals
-  claim every at in 0..world.intervals {
-    follows_lines(result.intervals, at, lines, world.rows, workers)
-  }
-
-  var intervals = List<Expected>(), latest = Expected { paces: trio(_ => none), since: 1 }
-  for interval in 1..world.intervals + 1 {
-    invariant intervals.size == interval - 1 and are_stretches(intervals)
-    invariant latest == (intervals.last() else Expected { paces: trio(_ => none), since: 1 })
-    invariant every at in 0..intervals.size {
-      follows_lines(intervals, at, lines, world.rows, workers)
-    }
-
-    paces = trio(component => {
-      ticks = lines.get((Size(interval), component)) else return latest.paces.at(component)
-      Frozen.of(pace(ticks, world.rows, workers))
-    })
-
-    if paces != latest.paces { latest = Expected { paces, since: interval } }
-    intervals.push(latest)
-  }
-
-  Forecast { intervals }
-}
-
-fn pace(line: [Ticks], rows: Size, workers: Size) -> Pace {
-  claim result.size == workers - 2 and is_pace_of_line(result, line, rows)
-
-  row_ticks = if line is [ticks] { List.filled(rows, ticks) } else { copy line }
-
-  // The other two components keep a worker each.
-  List.filled_by(workers - 2, fewer => balance(row_ticks, fewer + 1).ticks(row_ticks))
-}
+import ./forecasts { Expected, Forecast, Pace }
+import ./terms { Cooldown }
 
 // The rest of a run, as it looks just before the interval `first`.
 pub data Prospect {

@@ -1,3 +1,5 @@
+import ./climate { World }
+import ./forecasts { Lines }
 import ./foresight
 
 // The ocean lends the ice a worker. Each component has two rows, which were measured at 2 ticks.
@@ -106,7 +108,7 @@ test "a survey refuses a crowd of transfers without working out their outlooks" 
     forecast: Frozen.of(Forecast(lines, world, 30)),
     first: 2,
     sizes: Trio { ocean: 12, air: 12, ice: 6 },
-    measured: trio(_ => pace([9], 60, 30)),
+    measured: trio(_ => List.filled_by(28, fewer => Ticks(9 * 60.ceil_div(fewer + 1)))),
     cooldown: each(0, 1000, 1_000_000_000),
   })
 

@@ -2,9 +2,11 @@
 import ./climate { Positive, World }
 import ./components { Component, Trio, trio }
 import ./deals { Deal, Negotiation, Offer }
+import ./forecasts { Forecast }
 import ./grids { Block, Grid, balance }
-import ./outlooks { Forecast, Prospect }
+import ./outlooks { Prospect }
 import ./rosters { CrewSize, Roster, WorkerId, keeps_seats, one_post }
+import ./terms { Cooldown }
 
 pub type Allocation { pub readonly roster: Roster, pub readonly grids: Trio<Grid> }
   claim every component: Component {
@@ -39,10 +41,6 @@ pub proof fn one_owner(allocation: Allocation, component: Component, row: Size, 
   seat = allocation.grids.at(component).owner(row)
   one_post(allocation.roster, allocation.owner(component, row), component, seat)
 }
-
-// The ticks that have to pass from the start of one transfer's first interval to that of the
-// next's.
-pub type Cooldown = Int where 0 <= it <= 1_000_000_000
 
 // The rows start the interval with their owners in `before`, and are computed by those in `now`.
 pub type Plan {

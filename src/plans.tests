@@ -1,7 +1,8 @@
 import random
 import tasks
 import ./climate { Ticks }
-import ./deals { Policy, Prices, offer }
+import ./deals { offer }
+import ./terms { Policy, Prices }
 
 const world = World { rows: 4, columns: 1, intervals: 7 }
 

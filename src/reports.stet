@@ -1,11 +1,12 @@
 // Writes the reports that other programs and later runs can read. They only use a run's plans and
 // timings, which faults don't change.
+import ./climate { Timings }
 import ./components { Component, Trio, trio }
-import ./leaders { Terms }
-import ./ledgers { Timings }
-import ./outlooks { Forecast, Lines, Prospect, measurements_are_unused }
-import ./plans { Cooldown, Plan }
+import ./forecasts { Forecast, Lines }
+import ./outlooks { Prospect, measurements_are_unused }
+import ./plans { Plan }
 import ./simulation { Run }
+import ./terms { Cooldown, Terms }
 import ./transfers { is_justified }
 
 // Returns a forecast file that says what each row took.

@@ -1,8 +1,8 @@
-import ./climate { Ticks }
 import ./components { Trio, trio }
-import ./deals { Prices, offer }
+import ./deals { offer }
 import ./grids { Block }
 import ./rosters { CrewSize }
+import ./terms { Prices }
 
 type Few = Int where 1 <= it <= 4
 

@@ -1,47 +1,6 @@
 // What an outlook is, an interval at a time, and why working it out by stretches gives the same.
 part of outlooks
 
-// To a proof, this is none if `balance` doesn't return.
-pub fn fastest_ticks(row_ticks: [Ticks], seats: Size) -> Ticks? {
-  balance(row_ticks, seats).ticks(row_ticks)
-}
-
-pub spec fn is_pace_of(pace: [Ticks], row_ticks: [Ticks]) -> Bool {
-  every fewer, ticks in pace { fastest_ticks(row_ticks, fewer + 1) == ticks }
-}
-
-spec fn is_pace_of_line(pace: [Ticks], line: [Ticks], rows: Size) -> Bool {
-  if line.size == 1 { is_pace_of(pace, List.filled(rows, line[0])) } else { is_pace_of(pace, line) }
-}
-
-// Says that each component has the pace of its line for this interval, or else the one that it had.
-spec fn follows_lines(
-  intervals: [Expected],
-  at: Size,
-  lines: Lines,
-  rows: Size,
-  workers: Size,
-) -> Bool {
-  at < intervals.size and every component: Component {
-    if lines.get((at + 1, component)) is some(line) {
-      intervals[at].paces.at(component) is some(pace)
-        and pace.size == workers - 2
-        and is_pace_of_line(pace, line, rows)
-    } else if at == 0 {
-      intervals[at].paces.at(component) is none
-    } else {
-      intervals[at].paces.at(component) == intervals[at - 1].paces.at(component)
-    }
-  }
-}
-
-spec fn are_stretches(intervals: [Expected]) -> Bool {
-  every at, expected in intervals {
-    1 <= expected.since <= at + 1
-      and every earlier in expected.since - 1..at { intervals[earlier].paces == expected.paces }
-  }
-}
-
 spec fn Prospect.ticks(self, paces: Trio<Frozen<Pace>?>, component: Component, seats: Size) -> Int {
   if paces.at(component) is some(pace) {
     pace.get(seats - 1) else 0
@@ -220,13 +179,6 @@ proof fn stretch_adds_up(
 
   if from + 1 < end {
     stretch_adds_up(prospect, from + 1, end, max(left - cooling, 0), crews, saved, cooling)
-  }
-}
-
-// Says that a line holds for each component in every interval, as with a run's timings.
-pub spec fn Forecast.is_complete(self) -> Bool {
-  every expected in @intervals {
-    every component: Component { expected.paces.at(component) is not none }
   }
 }
 

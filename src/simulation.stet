@@ -1,17 +1,17 @@
 // Runs a cluster on a simulated clock and network.
 import random
-import ./climate { Row, Ticks }
+import ./climate { Row, Ticks, Timings }
 import ./clusters { Cluster, Event, Node }
 import ./components { Component, Trio }
 import ./cooldowns { are_spaced, count_down, entries_cool }
 import ./courses { Course, is_final }
 import ./crashes { Outages }
-import ./leaders { Terms }
-import ./ledgers { Entry, Ledger, Timings, are_justified, are_timings_of, check_water, entries_pay }
+import ./ledgers { Entry, Ledger, are_justified, are_timings_of, check_water, entries_pay }
 import ./messages { Action }
 import ./networks { Links, Network, Traffic }
 import ./plans { Plan }
 import ./rosters { CrewSize }
+import ./terms { Terms }
 
 pub data Setup {
   terms: Terms,

@@ -1,12 +1,13 @@
 import ./climate { World }
 import ./components { trio }
 import ./crashes { Crash }
-import ./deals { Negotiation, Policy, Prices, offer }
+import ./deals { Negotiation, offer }
+import ./forecasts { Forecast, Lines }
 import ./foresight
 import ./model
 import ./networks { Percent }
-import ./outlooks { Forecast, Lines }
-import ./plans { Allocation, Cooldown }
+import ./plans { Allocation }
+import ./terms { Cooldown, Policy, Prices }
 
 fn calm(world: World, sizes: Trio<CrewSize>, policy: Policy, prices: Prices) -> Setup {
   Setup { terms: Terms { world, policy, prices }, sizes, links: Links { delay: 1 }, seed: 0 }

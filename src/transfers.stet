@@ -1,13 +1,14 @@
 // Proves that a deal is priced by the workers and rows that really move, though quotes only know of
 // seats. Only proofs use this module.
-import ./climate { Ticks }
+import ./climate { Ticks, Timings }
 import ./components { Component, Trio }
-import ./deals { Offer, Prices, Quote, idling_is_free, offer }
+import ./deals { Offer, Quote, idling_is_free, offer }
+import ./forecasts { is_pace_of }
 import ./grids { Grid }
-import ./leaders { Terms }
-import ./outlooks { Prospect, is_pace_of }
+import ./outlooks { Prospect }
 import ./plans { Allocation, Plan }
 import ./rosters { Roster, WorkerId, keeps_seats, one_post }
+import ./terms { Prices, Terms }
 
 // What a component pays for the workers that join it, and for its rows that get another worker.
 pub spec fn price(
@@ -89,7 +90,7 @@ proof fn pause_is_price(
 }
 
 // An interval lasts as long as its slowest worker.
-pub spec fn interval_ticks(allocation: Allocation, measured: Trio<List<Ticks>>) -> Int {
+pub spec fn interval_ticks(allocation: Allocation, measured: Timings) -> Int {
   grids = allocation.grids
   max(
     slowest_block(grids.ocean, measured.ocean),
@@ -121,7 +122,7 @@ pub fn plan_after(plan: Plan, offers: Trio<Offer>, terms: Terms) -> Plan? {
 pub spec fn is_negotiated(
   next: Plan,
   plan: Plan,
-  measured: Trio<List<Ticks>>,
+  measured: Timings,
   offers: Trio<Offer>,
   terms: Terms,
 ) -> Bool {
@@ -133,12 +134,7 @@ pub spec fn is_negotiated(
 // Says that nothing moves from `plan` to `next` unless the saving by the measurements, over the
 // remaining intervals, exceeds the price of what moves. A deal reports that price, and that saving
 // unless a forecast lowers it.
-pub spec fn is_justified(
-  next: Plan,
-  plan: Plan,
-  measured: Trio<List<Ticks>>,
-  terms: Terms,
-) -> Bool {
+pub spec fn is_justified(next: Plan, plan: Plan, measured: Timings, terms: Terms) -> Bool {
   opaque
 
   gain = interval_ticks(plan.now, measured) - interval_ticks(next.now, measured)
@@ -165,7 +161,7 @@ spec fn is_predicted(
   saving: Int,
   by_measurements: Int,
   next: Plan,
-  measured: Trio<List<Ticks>>,
+  measured: Timings,
   terms: Terms,
 ) -> Bool {
   forecast = terms.forecast else return saving == by_measurements
@@ -186,7 +182,7 @@ spec fn is_predicted(
 pub proof fn moves_pay(
   next: Plan,
   plan: Plan,
-  measured: Trio<List<Ticks>>,
+  measured: Timings,
   offers: Trio<Offer>,
   terms: Terms,
 ) {
@@ -201,7 +197,7 @@ pub proof fn moves_pay(
 proof fn quote_is_true(
   next: Plan,
   plan: Plan,
-  measured: Trio<List<Ticks>>,
+  measured: Timings,
   offers: Trio<Offer>,
   terms: Terms,
   component: Component,

@@ -1,6 +1,7 @@
 import ./climate { Parcel }
 import ./components { Trio, trio }
-import ./deals { Prices, offer }
+import ./deals { offer }
+import ./terms { Prices }
 
 // Workers 0, 1 and 2 have the ocean, the air and the ice. The tests follow the air's.
 const world = World { rows: 2, columns: 1, intervals: 2 }
