@@ -5,6 +5,7 @@ import random
 import ./climate { World }
 import ./model
 import ./rosters { CrewSize }
+import ./samples { plain_terms }
 import ./terms { Prices }
 
 type Adversary {
@@ -15,7 +16,7 @@ type Adversary {
 }
 
 fn Adversary.new(world: World, sizes: Trio<CrewSize>) -> Adversary {
-  terms = Terms { world, policy: :lend, prices: Prices { worker: 1, row: 0 } }
+  terms = plain_terms(world, :lend, Prices { worker: 1, row: 0 })
   Adversary { cluster: Cluster(terms, Frozen.of(Plan.first(world, sizes))) }
 }
 

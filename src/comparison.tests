@@ -1,14 +1,14 @@
 import ./climate { World }
 import ./components { Component }
 import ./networks { Links }
+import ./samples { plain_terms }
 import ./terms { Prices }
 
 const setup = Setup {
-  terms: Terms {
-    world: World { rows: 4, columns: 3, intervals: 5 },
-    policy: :lend,
-    prices: Prices { worker: 5, row: 1 },
-  },
+  terms: plain_terms(World { rows: 4, columns: 3, intervals: 5 }, :lend, Prices {
+    worker: 5,
+    row: 1,
+  }),
   sizes: Trio { ocean: 3, air: 2, ice: 1 },
   links: Links { delay: 1 },
   seed: 1,

@@ -2,6 +2,7 @@ import ./climate { World }
 import ./forecasts { Forecast, Lines }
 import ./foresight
 import ./grids { Block }
+import ./samples { free }
 import ./terms { Cooldown }
 
 // Makes the offers of components that have four rows each, of these costs, on even grids.
@@ -25,7 +26,6 @@ fn settle(offers: Trio<Offer>, remaining: Size) -> Deal? {
 
 const slow_ice: Trio<Ticks> = Trio { ocean: 1, air: 1, ice: 10 }
 const spare_ocean: Trio<Size> = Trio { ocean: 2, air: 1, ice: 1 }
-const free = Prices { worker: 0, row: 0 }
 
 test "a worker is lent when the saving exceeds the cost, and not when it only equals it" {
   // The ice would go from 40 ticks to 20. One worker and four rows would move.

@@ -197,7 +197,7 @@ fn Leader.settle(edit self) -> List<Action> {
   offers = Trio { ocean: ocean.offer, air: air.offer, ice: ice.offer }
   if slowest(offers) != @component { return [] }
 
-  next = @saved.plan.next(offers, @terms.world.intervals, @terms.forecast, @terms.cooldown)
+  next = @saved.plan.next(offers, @terms)
   prove every course: Course {
     if @follows(course, @component) { course.has_plan(next) }
   } by {

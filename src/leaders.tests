@@ -1,12 +1,10 @@
 import ./climate { World }
 import ./components { trio }
+import ./samples { plain_terms }
 import ./terms { Prices }
 
-const lending = Terms {
-  world: World { rows: 2, columns: 1, intervals: 9 },
-  policy: :lend,
-  prices: Prices { worker: 5, row: 1 },
-}
+const lending =
+  plain_terms(World { rows: 2, columns: 1, intervals: 9 }, :lend, Prices { worker: 5, row: 1 })
 
 // Workers 0 and 1 have the ocean, 2 has the air and 3 has the ice.
 fn new_leaders() -> Trio<Leader> {

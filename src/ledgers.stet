@@ -10,7 +10,7 @@ import ./messages { Message, Report }
 import ./plans { Plan, Task, one_owner }
 import ./rosters { WorkerId }
 import ./routes { imports }
-import ./terms { Cooldown, Prices, Terms }
+import ./terms { Terms }
 import ./transfers { is_justified }
 
 // Only a bug in the nodes can cause one of these.
@@ -36,10 +36,7 @@ pub data Share {
 pub data Entry { plan: Frozen<Plan>, shares: Trio<Share> }
 
 pub type Ledger {
-  world: World,
-  prices: Prices,
-  cooldown: Cooldown,
-  has_forecast: Bool,
+  terms: Terms,
   pub readonly keeps_timings: Bool,
   plan: Frozen<Plan>,
   transferred_at: Ticks? = none,             // when the last transfer's first interval began
@@ -59,11 +56,11 @@ pub spec fn Entry.follows(self, course: Course) -> Bool {
 }
 
 pub spec fn Ledger.follows(self, course: Course) -> Bool {
-  @world == course.terms.world
+  @terms == course.terms
     and @has_heard_truly(course)
     and (every at, entry in @entries { entry.plan.interval == at + 1 and entry.follows(course) })
     and @timings.size == (if @keeps_timings { @entries.size } else { 0 })
-    and are_timings_of(@world, @timings)
+    and are_timings_of(@terms.world, @timings)
     and @entries.size == @plan.interval - Int(@reports.size < @plan.now.roster.workers)
 }
 
@@ -90,15 +87,8 @@ spec fn Entry.is_justified(self, last: Entry, terms: Terms) -> Bool {
   is_justified(@plan, last.plan, all_measured(terms.world, last.plan.interval), terms)
 }
 
-pub fn Ledger.new(
-  world: World,
-  prices: Prices,
-  first_plan: Frozen<Plan>,
-  has_forecast: Bool = false,
-  keeps_timings: Bool = false,
-  cooldown: Cooldown = 0,
-) -> Ledger {
-  Ledger { world, prices, cooldown, has_forecast, keeps_timings, plan: first_plan }
+pub fn Ledger.new(terms: Terms, first_plan: Frozen<Plan>, keeps_timings: Bool) -> Ledger {
+  Ledger { terms, keeps_timings, plan: first_plan }
 }
 
 // Returns the latest interval that has begun.
@@ -123,7 +113,7 @@ pub fn Ledger.observe(edit self, now: Ticks, message: Message) {
 
 // This goes by the run's clock, and not by the leaders' count.
 fn Ledger.note_transfer(edit self, now: Ticks) {
-  if @transferred_at is some(last) and now - last < @cooldown { fail Breach.too_soon }
+  if @transferred_at is some(last) and now - last < @terms.cooldown { fail Breach.too_soon }
   @transferred_at = now
 }
 
@@ -164,17 +154,19 @@ fn Ledger.record(edit self, now: Ticks, report: Frozen<Report>) {
 // Returns what each of a component's rows took, as its owner reported it.
 fn Ledger.row_ticks(self, component: Component) -> List<Ticks> {
   claim every course: Course {
-    if @has_heard_truly(course) and @world == course.terms.world {
-      result == all_measured(@world, @plan.interval).at(component)
+    if @has_heard_truly(course) and @terms == course.terms {
+      result == all_measured(@terms.world, @plan.interval).at(component)
     }
   }
 
   var row_ticks = List<Ticks>()
-  for row in 0..@world.rows {
+  for row in 0..@terms.world.rows {
     invariant row_ticks.size == row
     invariant every course: Course {
-      if @has_heard_truly(course) and @world == course.terms.world {
-        every done, ticks in row_ticks { ticks == @world.ticks(@plan.interval, component, done) }
+      if @has_heard_truly(course) and @terms == course.terms {
+        every done, ticks in row_ticks {
+          ticks == @terms.world.ticks(@plan.interval, component, done)
+        }
       }
     }
 
@@ -192,7 +184,7 @@ fn Ledger.reports_of(self, component: Component) -> List<Timed> {
 }
 
 fn Ledger.check_owners(self, component: Component) {
-  var owners = List.filled(@world.rows, 0)
+  var owners = List.filled(@terms.world.rows, 0)
   for timed in @reports_of(component) {
     block = timed.report.task.block
     for row in block.first..block.end { owners[row] += 1 }
@@ -210,19 +202,20 @@ fn Ledger.check_moves(self) {
   has_moved = @reports.any((worker, timed) => timed.report.task != @earlier_task(worker))
   if not has_moved and @plan.deal is none { return }
 
-  saving = @gain() * (@world.intervals - @entries.size)
+  saving = @gain() * (@terms.world.intervals - @entries.size)
   cost = @price_of_moves()
   if saving <= cost { fail Breach.unpaid_move }
   deal = @plan.deal else fail Breach.misquoted
 
   // A forecast may lower a transfer's saving, so long as it still pays.
-  least = if @has_forecast and @plan.transfers_workers() { cost + 1 } else { saving }
+  may_be_lower = @terms.forecast is not none and @plan.transfers_workers()
+  least = if may_be_lower { cost + 1 } else { saving }
   if not (least <= deal.saving <= saving) or deal.cost != cost { fail Breach.misquoted }
 }
 
 // Returns how much shorter the earlier interval would have been with this one's tasks.
 fn Ledger.gain(self) -> Int {
-  var measured = trio(_ => List.filled(@world.rows, 0)), before = 0, after = 0
+  var measured = trio(_ => List.filled(@terms.world.rows, 0)), before = 0, after = 0
   for _, timed in @earlier {
     task = timed.report.task
     for at, ticks in timed.report.row_ticks {
@@ -245,9 +238,9 @@ fn Ledger.price_of_moves(self) -> Int {
   for worker, timed in @reports {
     (was, task) = (@earlier_task(worker), timed.report.task)
     is_lent = task.component != was.component
-    if is_lent { price += @prices.worker }
+    if is_lent { price += @terms.prices.worker }
     for row in task.block.first..task.block.end {
-      if is_lent or not was.block.has(row) { price += @prices.row }
+      if is_lent or not was.block.has(row) { price += @terms.prices.row }
     }
   }
 
@@ -283,7 +276,7 @@ fn Ledger.share(self, component: Component, end: Ticks) -> Share {
 
 // Call this when the run is over.
 pub fn Ledger.check_complete(self) {
-  if @entries.size != @world.intervals { fail Breach.cut_short }
+  if @entries.size != @terms.world.intervals { fail Breach.cut_short }
 }
 
 // Returns the total of the final fields, which has to be what the world began with.

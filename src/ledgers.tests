@@ -1,14 +1,17 @@
-import ./deals { offer }
+import ./forecasts { Forecast }
 import ./grids { Block }
 import ./plans { Allocation }
+import ./samples { free, negotiate, negotiate_with_slow, plain_terms }
+import ./terms { Prices }
 
 const world = World { rows: 2, columns: 1, intervals: 2 }
 
-const free = Prices { worker: 0, row: 0 }
-
-fn new_ledger(prices: Prices = free) -> Ledger {
-  Ledger(world, prices, Frozen.of(Plan.first(world, Trio { ocean: 2, air: 1, ice: 1 })))
+fn ledger_for(terms: Terms) -> Ledger {
+  first = Plan.first(terms.world, Trio { ocean: 2, air: 1, ice: 1 })
+  Ledger(terms, Frozen.of(first), keeps_timings: false)
 }
+
+fn new_ledger(prices: Prices = free) -> Ledger { ledger_for(plain_terms(world, :lend, prices)) }
 
 // Each row took 5 ticks, and the worker imported 100 more than its number.
 fn Ledger.hear(
@@ -73,8 +76,7 @@ test "a row with no owner is caught in the air and the ice too" {
 
 test "a leader that doesn't wait for the others is caught" {
   var ledger = new_ledger()
-  offers = trio(component => offer(ledger.plan.now.grids.at(component), [1, 1], 4, :fixed, free))
-  early = Frozen.of(ledger.plan.next(offers, 2))
+  early = Frozen.of(negotiate(ledger.plan, plain_terms(world, :fixed, free), _ => [1, 1]))
   expect ledger.observe(1, :to_worker(0, :order(early))) fails :out_of_step
 }
 
@@ -92,12 +94,7 @@ fn Ledger.hear_all(edit self, interval: Size, allocation: Allocation, ice_ticks:
 // Announces the second plan, as the leaders would make it if an ice row took 10 ticks. Lending the
 // ice a worker would then save 10, and move two rows.
 fn Ledger.announce(edit self, prices: Prices) -> Plan {
-  offers = trio(component => {
-    row_ticks = List.filled(2, Ticks(if component is :ice { 10 } else { 1 }))
-    offer(@plan.now.grids.at(component), row_ticks, 4, :lend, prices)
-  })
-
-  plan = @plan.next(offers, 2)
+  plan = negotiate_with_slow(@plan, plain_terms(world, :lend, prices), :ice)
   @observe(1, :to_worker(0, :order(Frozen.of(plan))))
   plan
 }
@@ -130,7 +127,8 @@ test "a deal that pays, but was bid from the wrong measurements or prices, is ca
 
 // The deal predicts a saving of 10, and the measurements one of `ice_ticks`.
 fn transfer_with_forecast(prices: Prices, ice_ticks: Ticks) {
-  var ledger = Ledger(world, prices, new_ledger().plan, has_forecast: true)
+  forecast = Frozen.of(Forecast(Map(), world, 4))
+  var ledger = ledger_for(Terms { ..plain_terms(world, :lend, prices), forecast })
   ledger.hear_all(1, ledger.plan.now, ice_ticks)
   plan = ledger.announce(prices)
   ledger.hear_all(2, plan.now, 10)
@@ -159,12 +157,12 @@ test "a move that no deal asked for is caught" {
 
 test "a move is checked against the interval just before it, however late in the run" {
   longer = World { ..world, intervals: 3 }
-  first = Plan.first(longer, Trio { ocean: 2, air: 1, ice: 1 })
-  var ledger = Ledger(longer, fair, Frozen.of(first))
+  terms = plain_terms(longer, :fixed, fair)
+  var ledger = ledger_for(terms)
   for interval in 1..=2 {
-    ledger.hear_all(interval, first.now, if interval == 1 { 10 } else { 9 })
-    offers = trio(component => offer(first.now.grids.at(component), [1, 1], 4, :fixed, fair))
-    ledger.observe(1, :to_worker(0, :order(Frozen.of(ledger.plan.next(offers, 3)))))
+    ledger.hear_all(interval, ledger.plan.now, if interval == 1 { 10 } else { 9 })
+    next = negotiate(ledger.plan, terms, _ => [1, 1])
+    ledger.observe(1, :to_worker(0, :order(Frozen.of(next))))
   }
 
   lent = Plan.first(longer, Trio { ocean: 1, air: 1, ice: 2 }).now

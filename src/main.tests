@@ -89,6 +89,7 @@ test "every option reaches the run that's printed" with scenarios {
       world: World { rows: 9, columns: 5, intervals: 14, thaw: 11 },
       policy,
       prices: Prices { worker: 6, row: 0 },
+      forecast: none,
       cooldown: 400,
     },
     sizes: Trio { ocean: 4, air: 3, ice: 1 },

@@ -1,12 +1,11 @@
 // What everyone does in an interval, and how a deal turns one interval's plan into the next.
-import ./climate { Positive, World }
+import ./climate { World }
 import ./components { Component, Trio, trio }
 import ./deals { Deal, Negotiation, Offer }
-import ./forecasts { Forecast }
 import ./grids { Block, Grid, balance }
 import ./outlooks { Prospect }
 import ./rosters { CrewSize, Roster, WorkerId, keeps_seats, one_post }
-import ./terms { Cooldown }
+import ./terms { Cooldown, Terms }
 
 pub type Allocation { pub readonly roster: Roster, pub readonly grids: Trio<Grid> }
   claim every component: Component {
@@ -70,21 +69,15 @@ pub fn Plan.first(world: World, sizes: Trio<CrewSize>) -> Plan {
 }
 
 // `offers` are the ones that the components made after this plan's interval.
-pub fn Plan.next(
-  self,
-  offers: Trio<Offer>,
-  intervals: Positive,
-  forecast: Frozen<Forecast>? = none,
-  cooldown: Cooldown = 0,
-) -> Plan {
+pub fn Plan.next(self, offers: Trio<Offer>, terms: Terms) -> Plan {
   spec negotiation = Negotiation {
     offers,
-    remaining: intervals - @interval,
-    prospect: @prospect(offers, forecast, cooldown),
+    remaining: terms.world.intervals - @interval,
+    prospect: @prospect(offers, terms),
     may_transfer: @cooldown_left <= @busy_ticks(offers),
   }
 
-  require @interval < intervals
+  require @interval < terms.world.intervals
   claim result.interval == @interval + 1 and result.before == @now
   claim result.now.roster.workers == @now.roster.workers
   claim every component: Component {
@@ -109,17 +102,17 @@ pub fn Plan.next(
   claim if every component: Component {
     offers.at(component).stay.seats == @now.grids.at(component).seats()
   } {
-    result.cools_after(self, @busy_ticks(offers), cooldown)
+    result.cools_after(self, @busy_ticks(offers), terms.cooldown)
   }
 
   claim negotiation.is_best(result.deal)
 
   left = max(@cooldown_left - @busy_ticks(offers), 0)
-  remaining = intervals - @interval
-  prospect = @prospect(offers, forecast, cooldown)
+  remaining = terms.world.intervals - @interval
+  prospect = @prospect(offers, terms)
   deal = Negotiation { offers, remaining, prospect, may_transfer: left == 0 }.settle()
   now = if deal is some(agreed) { @now.after(agreed, offers) } else { @now }
-  cooldown_left = if now.sizes() == @now.sizes() { left } else { cooldown }
+  cooldown_left = if now.sizes() == @now.sizes() { left } else { terms.cooldown }
   Plan { interval: @interval + 1, before: @now, now, deal, cooldown_left }
 }
 
@@ -140,18 +133,13 @@ fn Plan.busy_ticks(self, offers: Trio<Offer>) -> Int {
 }
 
 // Returns how the rest of the run looks after this plan's interval, if there's a forecast.
-pub fn Plan.prospect(
-  self,
-  offers: Trio<Offer>,
-  forecast: Frozen<Forecast>?,
-  cooldown: Cooldown,
-) -> Prospect? {
+pub fn Plan.prospect(self, offers: Trio<Offer>, terms: Terms) -> Prospect? {
   Prospect {
-    forecast: try forecast,
+    forecast: try terms.forecast,
     first: @interval + 1,
     sizes: @now.sizes(),
     measured: trio(component => offers.at(component).pace),
-    cooldown,
+    cooldown: terms.cooldown,
   }
 }
 

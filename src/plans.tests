@@ -1,53 +1,42 @@
 import random
 import tasks
-import ./climate { Ticks }
-import ./deals { offer }
+import ./climate { Positive, Ticks }
+import ./samples { negotiate, negotiate_with_slow, plain_terms }
 import ./terms { Policy, Prices }
 
-const world = World { rows: 4, columns: 1, intervals: 7 }
-
-fn offers_with_slow_ice(plan: Plan) -> Trio<Offer> {
-  trio(component => {
-    ticks: Ticks = if component is :ice { 10 } else { 1 }
-    prices = Prices { worker: 92, row: 2 }
-    offer(plan.now.grids.at(component), List.filled(4, ticks), 4, :lend, prices)
-  })
+// With these terms, lending a worker to a slow component saves 20 an interval, and costs 100.
+fn loan_terms(intervals: Positive) -> Terms {
+  plain_terms(World { rows: 4, columns: 1, intervals }, :lend, Prices { worker: 92, row: 2 })
 }
 
+fn first_plan(terms: Terms) -> Plan { Plan.first(terms.world, Trio { ocean: 2, air: 1, ice: 1 }) }
+
 test "a lent worker leaves its rows, and takes over some of the borrower's" {
-  first = Plan.first(world, Trio { ocean: 2, air: 1, ice: 1 })
+  terms = loan_terms(intervals: 7)
+  first = first_plan(terms)
   expect first.now.task(1) == Task { component: :ocean, block: Block { first: 2, end: 4 } }
 
-  next = first.next(offers_with_slow_ice(first), 7)
+  next = negotiate_with_slow(first, terms, :ice)
   expect next.now.task(1) == Task { component: :ice, block: Block { first: 2, end: 4 } }
   expect next.before.owner(:ocean, 3) == 1 and next.now.owner(:ocean, 3) == 0
   expect trio(component => next.pause(component)) == Trio { ocean: 4, air: 0, ice: 96 }
 }
 
 test "the interval that has just ended doesn't count toward the saving" {
-  first = Plan.first(world, Trio { ocean: 2, air: 1, ice: 1 })
-  next = first.next(offers_with_slow_ice(first), 6)
+  terms = loan_terms(intervals: 6)
+  first = first_plan(terms)
+  next = negotiate_with_slow(first, terms, :ice)
   expect next.deal is none and next.now == first.now
-}
-
-// Returns the plan after an interval in which each row of the `slow` component took 10 ticks.
-fn Plan.after_slow(self, slow: Component, cooldown: Cooldown) -> Plan {
-  offers = trio(component => {
-    ticks: Ticks = if component == slow { 10 } else { 1 }
-    prices = Prices { worker: 92, row: 2 }
-    offer(@now.grids.at(component), List.filled(4, ticks), 4, :lend, prices)
-  })
-
-  @next(offers, 99, cooldown: cooldown)
 }
 
 test "exactly the cooldown is enough, counting regridding and computing that overlap only once" {
   (cooldown, is_enough) = each((0, true), (98, true), (99, false), (1_000_000_000, false))
-  lent = Plan.first(world, Trio { ocean: 2, air: 1, ice: 1 }).after_slow(:ice, cooldown)
+  terms = Terms { ..loan_terms(intervals: 99), cooldown }
+  lent = negotiate_with_slow(first_plan(terms), terms, :ice)
   expect lent.now.sizes() == Trio { ocean: 1, air: 1, ice: 2 }
 
   // The ice regrids for 96 ticks and computes for 2, and meanwhile the others take 44 at most.
-  expect lent.after_slow(each(:ocean, :air), cooldown).transfers_workers() == is_enough
+  expect negotiate_with_slow(lent, terms, each(:ocean, :air)).transfers_workers() == is_enough
 }
 
 type Few = Int where 1 <= it <= 6
@@ -65,13 +54,10 @@ fn erratic_plans(
   var plan = Plan.first(erratic, trio(component => CrewSize(sizes.at(component))))
   var plans = List<Plan>(), rng = random.new(seed)
   while plan.interval < erratic.intervals {
-    offers = trio(component => {
-      row_ticks =
-        List.filled_by(rows, _ => Ticks(if component is :ice { rng.between(1, 9) } else { 2 }))
-      offer(plan.now.grids.at(component), row_ticks, plan.now.roster.workers, policy, prices)
+    plan = negotiate(plan, plain_terms(erratic, policy, prices), component => {
+      List.filled_by(rows, _ => Ticks(if component is :ice { rng.between(1, 9) } else { 2 }))
     })
 
-    plan = plan.next(offers, erratic.intervals)
     plans.push(plan)
   }
 
@@ -123,17 +109,13 @@ test "a crowd negotiates in its share of 1 GB, whatever the crews and prices" (
   last = tasks.isolated(limits: tasks.Limits { memory: 1_000_000_000 / 400 }, () => {
     var plan = Plan.first(crowded, sizes)
     for _ in 0..2 {
-      offers = trio(component => {
+      plan = negotiate(plan, plain_terms(crowded, :lend, prices), component => {
         // The ice thickens from the poles.
-        row_ticks = List.filled_by(crowded.rows, row => {
+        List.filled_by(crowded.rows, row => {
           cold = max(crowded.rows / 4 - min(row, crowded.rows - 1 - row), 0)
           Ticks(if component is :ice { 24 + cold * growth * plan.interval / 10 } else { 48 })
         })
-
-        offer(plan.now.grids.at(component), row_ticks, 250, :lend, prices)
       })
-
-      plan = plan.next(offers, crowded.intervals)
     }
 
     plan.interval

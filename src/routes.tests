@@ -1,8 +1,7 @@
 import ./components { Trio, trio }
-import ./deals { offer }
 import ./grids { Block }
 import ./rosters { CrewSize }
-import ./terms { Prices }
+import ./samples { free, negotiate, plain_terms }
 
 type Few = Int where 1 <= it <= 4
 
@@ -14,12 +13,10 @@ test "a worker waits for just those who send to it" (
   world = World { rows: rows + 1, columns: 1, intervals: 2 }
   first = Plan.first(world, trio(component => CrewSize(sizes.at(component))))
   workers = first.now.roster.workers
-  offers = trio(component => {
-    row_ticks = costs.at(component)[..world.rows].map(cost => Ticks(cost))
-    offer(first.now.grids.at(component), row_ticks, workers, :lend, Prices { worker: 0, row: 0 })
+  plan = negotiate(first, plain_terms(world, :lend, free), component => {
+    costs.at(component)[..world.rows].map(cost => Ticks(cost))
   })
 
-  plan = first.next(offers, 2)
   for sender in 0..workers {
     held = plan.before.task(sender)
     var parcels = List<Parcel>()

@@ -137,14 +137,7 @@ fn Simulation.new(setup: Setup) -> Simulation {
   var simulation = Simulation {
     cluster: Cluster(setup.terms, plan),
     network: Network(setup.links, setup.seed),
-    ledger: Ledger(
-      world,
-      setup.terms.prices,
-      plan,
-      setup.terms.forecast is not none,
-      setup.keeps_timings,
-      setup.terms.cooldown,
-    ),
+    ledger: Ledger(setup.terms, plan, keeps_timings: setup.keeps_timings),
     outages: setup.outages,
     crash_rng: random.stream(setup.seed, 1),
     // This allows for a round trip. It grows with the grids, so that a long calculation doesn't

@@ -7,10 +7,11 @@ import ./foresight
 import ./model
 import ./networks { Percent }
 import ./plans { Allocation }
+import ./samples { plain_terms }
 import ./terms { Cooldown, Policy, Prices }
 
 fn calm(world: World, sizes: Trio<CrewSize>, policy: Policy, prices: Prices) -> Setup {
-  Setup { terms: Terms { world, policy, prices }, sizes, links: Links { delay: 1 }, seed: 0 }
+  Setup { terms: plain_terms(world, policy, prices), sizes, links: Links { delay: 1 }, seed: 0 }
 }
 
 fn Run.outcome(self) -> model.Outcome {
@@ -212,7 +213,7 @@ fn Run.audit_cooldown(self, terms: Terms) -> List<Int> {
     negotiation = Negotiation {
       offers,
       remaining: world.intervals - done,
-      prospect: last.prospect(offers, terms.forecast, terms.cooldown),
+      prospect: last.prospect(offers, terms),
       may_transfer: true,
     }
 

@@ -2,13 +2,14 @@
 import ./climate { Amount, World }
 import ./forecasts { Forecast }
 
-// All three leaders and the ledger are told this before the run.
+// All three leaders and the ledger are told this before the run. No field has a default, so none
+// can be left out by mistake.
 pub data Terms {
   world: World,
   policy: Policy,
   prices: Prices,
-  forecast: Frozen<Forecast>? = none,
-  cooldown: Cooldown = 0,
+  forecast: Frozen<Forecast>?,
+  cooldown: Cooldown,
 }
 
 pub type Policy =

@@ -115,7 +115,7 @@ pub fn offer_after(plan: Plan, component: Component, row_ticks: [Ticks], terms: 
 }
 
 pub fn plan_after(plan: Plan, offers: Trio<Offer>, terms: Terms) -> Plan? {
-  plan.next(offers, terms.world.intervals, terms.forecast, terms.cooldown)
+  plan.next(offers, terms)
 }
 
 // Says that `next` is what the leaders agree on after `plan`, if its rows took `measured`.

@@ -1,7 +1,6 @@
 import ./climate { Parcel }
-import ./components { Trio, trio }
-import ./deals { offer }
-import ./terms { Prices }
+import ./components { Trio }
+import ./samples { free, negotiate, plain_terms }
 
 // Workers 0, 1 and 2 have the ocean, the air and the ice. The tests follow the air's.
 const world = World { rows: 2, columns: 1, intervals: 2 }
@@ -10,10 +9,7 @@ fn first_plan() -> Plan { Plan.first(world, Trio { ocean: 1, air: 1, ice: 1 }) }
 fn first_order() -> ToWorker { :order(Frozen.of(first_plan())) }
 
 fn second_order() -> ToWorker {
-  plan = first_plan()
-  free = Prices { worker: 0, row: 0 }
-  offers = trio(component => offer(plan.now.grids.at(component), [1, 1], 3, :fixed, free))
-  :order(Frozen.of(plan.next(offers, 2)))
+  :order(Frozen.of(negotiate(first_plan(), plain_terms(world, :fixed, free), _ => [1, 1])))
 }
 
 fn vapor(interval: Size, water: Size) -> ToWorker {
