@@ -7,6 +7,7 @@ import ./components { Component, Trio, trio }
 import ./forecasts { Pace, fastest_ticks, is_pace_of }
 import ./grids { Grid, balance }
 import ./outlooks { Prospect, Survey }
+import ./rosters { largest_crew }
 import ./terms { Policy, Prices }
 
 // With a crew of this many `seats`, an interval is predicted to take `ticks`, after one `pause` to
@@ -120,20 +121,22 @@ pub fn offer(
   claim every change in result.changes { change.is_true(grid, row_ticks, prices) }
 
   claim is_pace_of(result.pace, row_ticks)
-  claim if policy is :lend and workers >= 2 { result.pace.size == workers - 2 }
+  claim if policy is :lend and workers >= 2 { result.pace.size == largest_crew(workers) }
 
   // The policy decides which sizes of crew are quoted for.
   claim match policy {
-    :lend => every seats in 1..workers - 1 { result.changes.any(change => change.seats == seats) }
+    :lend => every seats in 1..largest_crew(workers) + 1 {
+      result.changes.any(change => change.seats == seats)
+    }
     :reshape => result.changes.size > 0
       and every change in result.changes { change.seats == grid.seats() }
     :fixed => result.changes.size == 0
   }
 
-  claim if grid.seats() <= workers - 2 { result.can_keep_workers() }
+  claim if grid.seats() <= largest_crew(workers) { result.can_keep_workers() }
 
   most_seats = match policy {
-    :lend => workers - 2  // The other two keep a worker each.
+    :lend => largest_crew(workers)
     :reshape => grid.seats()
     :fixed => 0
   }

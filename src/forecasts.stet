@@ -2,6 +2,7 @@
 import ./climate { Ticks, World }
 import ./components { Component, Trio, trio }
 import ./grids { balance }
+import ./rosters { largest_crew }
 
 // By the interval that it starts in, each line has a component's ticks for each row, or one number
 // for every row.
@@ -47,12 +48,10 @@ pub fn Forecast.new(lines: Lines, world: World, workers: Size) -> Forecast {
 }
 
 fn pace(line: [Ticks], rows: Size, workers: Size) -> Pace {
-  claim result.size == workers - 2 and is_pace_of_line(result, line, rows)
+  claim result.size == largest_crew(workers) and is_pace_of_line(result, line, rows)
 
   row_ticks = if line is [ticks] { List.filled(rows, ticks) } else { copy line }
-
-  // The other two components keep a worker each.
-  List.filled_by(workers - 2, fewer => balance(row_ticks, fewer + 1).ticks(row_ticks))
+  List.filled_by(largest_crew(workers), fewer => balance(row_ticks, fewer + 1).ticks(row_ticks))
 }
 
 // To a proof, this is none if `balance` doesn't return.
@@ -79,7 +78,7 @@ spec fn follows_lines(
   at < intervals.size and every component: Component {
     if lines.get((at + 1, component)) is some(line) {
       intervals[at].paces.at(component) is some(pace)
-        and pace.size == workers - 2
+        and pace.size == largest_crew(workers)
         and is_pace_of_line(pace, line, rows)
     } else if at == 0 {
       intervals[at].paces.at(component) is none

@@ -4,6 +4,7 @@ part running_totals, surveys
 import ./climate { Ticks }
 import ./components { Component, Trio, trio }
 import ./forecasts { Expected, Forecast, Pace }
+import ./rosters { largest_crew }
 import ./terms { Cooldown }
 
 // The rest of a run, as it looks just before the interval `first`.

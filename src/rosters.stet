@@ -23,6 +23,13 @@ spec fn seats_held(crews: Trio<List<WorkerId>>, worker: Int) -> Int {
 
 pub type CrewSize = Size where it >= 1
 
+// Returns the most of these `workers` that one component can have.
+pub fn largest_crew(workers: Size) -> Int {
+  claim workers - result == 2  // The other two components keep a worker each.
+
+  workers - (Component.all.size - 1)
+}
+
 pub data Post { component: Component, seat: Size }
 
 pub fn Roster.new(sizes: Trio<CrewSize>) -> Roster {

@@ -23,7 +23,7 @@ pub fn Survey.new(prospect: Prospect) -> Survey {
   claim result.prospect == prospect
 
   workers = prospect.sizes.ocean + prospect.sizes.air + prospect.sizes.ice
-  Survey { prospect, ceilings: trio(_ => List.filled<i128?>(workers - 2, none)) }
+  Survey { prospect, ceilings: trio(_ => List.filled<i128?>(largest_crew(workers), none)) }
 }
 
 // Returns the outlook with crews of these sizes, or none if it's known to be less than `least`.

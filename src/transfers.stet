@@ -7,7 +7,7 @@ import ./forecasts { is_pace_of }
 import ./grids { Grid }
 import ./outlooks { Prospect }
 import ./plans { Allocation, Plan }
-import ./rosters { Roster, WorkerId, keeps_seats, one_post }
+import ./rosters { Roster, WorkerId, keeps_seats, largest_crew, one_post }
 import ./terms { Prices, Terms }
 
 // What a component pays for the workers that join it, and for its rows that get another worker.
@@ -172,7 +172,7 @@ spec fn is_predicted(
       and prospect.sizes == next.before.sizes()
       and prospect.cooldown == terms.cooldown
       and (every component: Component {
-        prospect.measured.at(component).size == next.now.roster.workers - 2
+        prospect.measured.at(component).size == largest_crew(next.now.roster.workers)
           and is_pace_of(prospect.measured.at(component), measured.at(component))
       })
       and saving == min(by_measurements, prospect.highest(next.now.sizes()))
@@ -212,7 +212,7 @@ proof fn quote_is_true(
   claim offers.at(component).stay.seats == was.seats()
     and is_pace_of(offers.at(component).pace, row_ticks)
   claim if terms.policy is :lend {
-    offers.at(component).pace.size == plan.now.roster.workers - 2
+    offers.at(component).pace.size == largest_crew(plan.now.roster.workers)
   } else {
     grid.seats() == was.seats()
   }
