@@ -36,7 +36,7 @@ spec fn Negotiation.predicted(self, quotes: Trio<Quote>) -> Int {
   prospect = @prospect else return measured
   if @transfers_in(quotes) == 0 { return measured }
   sizes = Trio { ocean: quotes.ocean.seats, air: quotes.air.seats, ice: quotes.ice.seats }
-  min(measured, prospect.highest(sizes))
+  min(measured, prospect.outlook(sizes))
 }
 
 spec fn pauses(quotes: Trio<Quote>) -> Int {

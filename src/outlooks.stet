@@ -1,10 +1,13 @@
-// What a change of crew sizes would save, if rows cost what a forecast says.
-part running_totals, surveys
+// What a change of crew sizes would save, if rows cost what a forecast says. This file has the
+// rule, which is `Prospect.outlook`, and only claims use it. src/stretches.stet has the code that
+// works an outlook out, and src/surveys.stet avoids most of that work in a negotiation.
+part stretches, surveys
 
 import ./climate { Ticks }
 import ./components { Component, Trio, trio }
-import ./forecasts { Expected, Forecast, Pace }
+import ./forecasts { Forecast, Pace }
 import ./rosters { largest_crew }
+import ./running_totals { RunningTotal, Step, best_ahead, equal_steps_add_up }
 import ./terms { Cooldown }
 
 // The rest of a run, as it looks just before the interval `first`.
@@ -16,90 +19,78 @@ pub data Prospect {
   cooldown: Cooldown,    // that a transfer would start
 }
 
-// The intervals from `first` up to, but not including, `end` are all expected to be the same. Each
-// would take `present` ticks with the present crews.
-type Stretch { first: Size, end: Size, present: Ticks }
+// The outlook for crews of these sizes is the highest running total that counts, and at least 0.
+pub spec fn Prospect.outlook(self, sizes: Trio<Size>) -> Int {
+  opaque
 
-// Divides the rest of the run into stretches, with the latest first.
-fn Prospect.stretches(self) -> List<Stretch> {
-  claim @is_divided(@first, result)
-
-  var stretches = List<Stretch>(), end = @forecast.intervals.size + 1
-  while end > @first {
-    expected = @forecast.intervals[end - 2]
-    first = max(expected.since, @first)
-    stretches.push(Stretch { first, end, present: @length(expected, @sizes) })
-    end = first
+  claim result >= 0 and every end in @first..@end() + 1 {
+    if @counts(@first, end, @cooldown, sizes) { @running_total(@first, end, sizes) <= result }
   }
 
-  stretches
-}
-
-// Returns the highest that the running total of ticks saved would reach with crews of these sizes.
-// A total only counts where workers could be given back, which is once the cooldown is over, and at
-// the end of the run. A forecast's largest numbers can add up to more than an Int holds.
-pub fn Prospect.outlook(self, sizes: Trio<Size>) -> i128 {
-  claim result == @highest(sizes)
-
-  @highest_total(@stretches(), :all(sizes))
-}
-
-// The crews that an interval waits for. If it only waited for one of a deal's, the deal would save
-// at least as much, so that gives a ceiling on its outlook.
-type Crews = all(Trio<Size>) | one(Component, seats: Size)
-
-fn Prospect.highest_total(self, stretches: [Stretch], crews: Crews) -> i128 {
-  proved require @is_divided(@first, stretches)
-  claim result == @highest_with(crews)
-
-  var highest: i128 = 0, total: i128 = 0, left = @cooldown
-  for at, stretch in reverse stretches {
-    invariant @highest_with(crews)
-      == max(highest, total + @peak(@end_of(stretches, at), left, crews))
-
-    expected = @forecast.intervals[stretch.first - 1]
-    length = match crews {
-      :all(sizes) => @length(expected, sizes)
-      :one(component, seats) => @crew_ticks(expected, component, seats)
-    }
-
-    // One crew's lengths would put off the end of the cooldown. A deal that has saved anything has
-    // taken less time than the present crews, so a ceiling can go by theirs.
-    cooling = if crews is :all(_) { length } else { stretch.present }
-    count = stretch.end - stretch.first
-    saved = stretch.present - length
-    proof stretch_adds_up(self, stretch.first, stretch.end, left, crews, saved, cooling)
-
-    // The total moves one way through a stretch, so only the first and last that count matter. The
-    // last is where the next stretch starts from.
-    if left == 0 {
-      highest = max(highest, total)
-    } else if i128(cooling) * count >= left {
-      highest = max(highest, total + i128(saved) * left.ceil_div(cooling))
-      left = 0
-    } else {
-      left -= cooling * count
-    }
-
-    total += i128(saved) * count
+  claim result == 0 or any end in @first..@end() + 1 {
+    @counts(@first, end, @cooldown, sizes) and @running_total(@first, end, sizes) == result
   }
 
-  max(highest, total)
+  var highest = 0
+  for end in @first..@end() + 1 {
+    if @counts(@first, end, @cooldown, sizes) {
+      highest = max(highest, @running_total(@first, end, sizes))
+    }
+  }
+
+  highest
 }
 
-fn Prospect.length(self, expected: Expected, sizes: Trio<Size>) -> Ticks {
-  claim result == @longest(expected.paces, sizes)
-
-  ticks = trio(component => @crew_ticks(expected, component, sizes.at(component)))
-  max(ticks.ocean, max(ticks.air, ticks.ice))
+// The ticks saved in the intervals from `from` up to, but not including, `end`.
+spec fn Prospect.running_total(self, from: Int, end: Int, sizes: Trio<Size>) -> Int {
+  @elapsed(from, end, @sizes) - @elapsed(from, end, sizes)
 }
 
-fn Prospect.crew_ticks(self, expected: Expected, component: Component, seats: Size) -> Ticks {
-  claim result == @ticks(expected.paces, component, seats)
+// A total only counts where workers could be given back, which is once the `cooldown` is over, and
+// at the end of the run.
+spec fn Prospect.counts(self, from: Int, end: Int, cooldown: Int, sizes: Trio<Size>) -> Bool {
+  @elapsed(from, end, sizes) >= cooldown or end == @end()
+}
 
-  if expected.paces.at(component) is some(pace) {
-    pace[seats - 1]
+spec fn Prospect.elapsed(self, from: Int, end: Int, sizes: Trio<Size>) -> Int {
+  decreases end - from
+  claim result >= 0
+
+  if from >= end {
+    0
   } else {
-    @measured.at(component)[seats - 1]
+    @interval_ticks(from, sizes) + @elapsed(from + 1, end, sizes)
   }
+}
+
+// An interval lasts as long as its slowest crew takes.
+spec fn Prospect.interval_ticks(self, interval: Int, sizes: Trio<Size>) -> Int {
+  claim result >= 0
+
+  max(
+    @crew_ticks(interval, :ocean, sizes.ocean),
+    max(@crew_ticks(interval, :air, sizes.air), @crew_ticks(interval, :ice, sizes.ice)),
+  )
+}
+
+spec fn Prospect.crew_ticks(self, interval: Int, component: Component, seats: Size) -> Int {
+  expected = @forecast.intervals.get(interval - 1) else return 0
+  if expected.paces.at(component) is some(pace) {
+    pace.get(seats - 1) else 0
+  } else {
+    @measured.at(component).get(seats - 1) else 0
+  }
+}
+
+// The interval after the run's last.
+spec fn Prospect.end(self) -> Int { @forecast.intervals.size + 1 }
+
+// Where a line holds for every component and interval, an outlook doesn't depend on measurements.
+pub proof fn measurements_are_unused(one: Prospect, other: Prospect, sizes: Trio<Size>) {
+  require one.forecast.is_complete(), other == Prospect { ..one, measured: other.measured }
+  claim one.outlook(sizes) == other.outlook(sizes)
+
+  outlook_is_best_ahead(one, sizes)
+  outlook_is_best_ahead(other, sizes)
+  prove one.outlook_steps(sizes) == other.outlook_steps(sizes)
 }

@@ -6,7 +6,7 @@ import ./foresight
 fn outlook_of_loan(lines: Lines, first: Size, cooldown: Cooldown = 0) -> i128 {
   forecast = Frozen.of(Forecast(lines, World { rows: 2, columns: 1, intervals: 10 }, 4))
   sizes: Trio<Size> = Trio { ocean: 2, air: 1, ice: 1 }
-  Prospect { forecast, first, sizes, measured: trio(_ => [4, 2]), cooldown }.outlook(Trio {
+  Prospect { forecast, first, sizes, measured: trio(_ => [4, 2]), cooldown }.work_out_outlook(Trio {
     ocean: 1,
     air: 1,
     ice: 2,
@@ -55,7 +55,8 @@ test "the largest forecast doesn't overflow" {
   sizes: Trio<Size> = Trio { ocean: 2, air: 1, ice: 1 }
   cooldown: Cooldown = each(0, 1_000_000_000)
   prospect = Prospect { forecast, first: 1, sizes, measured: trio(_ => [4, 2]), cooldown }
-  expect prospect.outlook(Trio { ocean: 1, air: 1, ice: 2 }) == i128(500_000_000) * most * most
+  expect prospect.work_out_outlook(Trio { ocean: 1, air: 1, ice: 2 })
+    == i128(500_000_000) * most * most
 }
 
 type Few = Int where 1 <= it <= 5
@@ -88,15 +89,16 @@ test "an outlook is the plain model's" (
     cooldown,
   }
 
-  expect prospect.outlook(trio(component => Size(proposed.at(component)))) == foresight.outlook(
-    foresight.plain(lines),
-    Component.all.map(component => measured.at(component)),
-    first,
-    8,
-    Component.all.map(component => Int(present.at(component))),
-    Component.all.map(component => Int(proposed.at(component))),
-    cooldown,
-  )
+  expect prospect.work_out_outlook(trio(component => Size(proposed.at(component))))
+    == foresight.outlook(
+      foresight.plain(lines),
+      Component.all.map(component => measured.at(component)),
+      first,
+      8,
+      Component.all.map(component => Int(present.at(component))),
+      Component.all.map(component => Int(proposed.at(component))),
+      cooldown,
+    )
 }
 
 test "a survey refuses a crowd of transfers without working out their outlooks" {
@@ -115,7 +117,7 @@ test "a survey refuses a crowd of transfers without working out their outlooks" 
   var outlooks = List<i128?>()
   for ocean in 1..=12 {
     for air in 1..=12 {
-      outlooks.push(survey.outlook(Trio { ocean, air, ice: 30 - ocean - air }, least: 1))
+      outlooks.push(survey.judge(Trio { ocean, air, ice: 30 - ocean - air }, least: 1))
     }
   }
 

@@ -58,7 +58,7 @@ fn hindsight(plan: Plan, taken: Frozen<Forecast>, cooldown: Cooldown) -> i128 {
     cooldown,
   }
 
-  prospect.outlook(plan.now.sizes())
+  prospect.work_out_outlook(plan.now.sizes())
 }
 
 // If a run's forecast is the one that hindsight uses, none of its transfers was a mistake.
@@ -85,7 +85,7 @@ pub proof fn foresight_pays(
 
   prove every prospect: Prospect {
     if looking_back == Prospect { ..prospect, measured: looking_back.measured } {
-      prospect.highest(next.now.sizes()) == looking_back.highest(next.now.sizes())
+      prospect.outlook(next.now.sizes()) == looking_back.outlook(next.now.sizes())
     }
   } by {
     measurements_are_unused(prospect, looking_back, next.now.sizes())

@@ -87,7 +87,7 @@ fn saving_to_beat(best: Deal?, cost: Int, transfers: Int) -> Int {
 fn Search.foresee(edit self, deal: Deal, least: Int) -> Deal? {
   if deal.transfers == 0 { return deal }
   edit survey = @survey else return deal
-  outlook = try survey.outlook(deal.sizes(), least)
+  outlook = try survey.judge(deal.sizes(), least)
   if outlook < least {
     none
   } else {

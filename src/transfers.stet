@@ -175,7 +175,7 @@ spec fn is_predicted(
         prospect.measured.at(component).size == largest_crew(next.now.roster.workers)
           and is_pace_of(prospect.measured.at(component), measured.at(component))
       })
-      and saving == min(by_measurements, prospect.highest(next.now.sizes()))
+      and saving == min(by_measurements, prospect.outlook(next.now.sizes()))
   }
 }
 
