@@ -7,15 +7,15 @@ pub spec fn Negotiation.allows(self, quotes: Trio<Quote>) -> Bool {
   @is_eligible(:ocean, quotes.ocean)
     and @is_eligible(:air, quotes.air)
     and @is_eligible(:ice, quotes.ice)
-    and quotes.ocean.seats + quotes.air.seats + quotes.ice.seats
-      == @offers.ocean.stay.seats + @offers.air.stay.seats + @offers.ice.stay.seats
+    and quotes.ocean.crew_size + quotes.air.crew_size + quotes.ice.crew_size
+      == @offers.ocean.stay.crew_size + @offers.air.stay.crew_size + @offers.ice.stay.crew_size
 }
 
 // Says that a quote was offered, and is for the present crew unless workers may be transferred.
 // With a forecast, it also leaves no worker that joins without rows.
 spec fn Negotiation.is_eligible(self, component: Component, quoted: Quote) -> Bool {
   @offers.at(component).includes(quoted)
-    and (@may_transfer or quoted.seats == @offers.at(component).stay.seats)
+    and (@may_transfer or quoted.crew_size == @offers.at(component).stay.crew_size)
     and (@prospect is none or quoted.employs_newcomers)
 }
 
@@ -35,7 +35,12 @@ spec fn Negotiation.predicted(self, quotes: Trio<Quote>) -> Int {
   measured = (before - after) * @remaining
   prospect = @prospect else return measured
   if @transfers_in(quotes) == 0 { return measured }
-  sizes = Trio { ocean: quotes.ocean.seats, air: quotes.air.seats, ice: quotes.ice.seats }
+  sizes = Trio {
+    ocean: quotes.ocean.crew_size,
+    air: quotes.air.crew_size,
+    ice: quotes.ice.crew_size,
+  }
+
   min(measured, prospect.outlook(sizes))
 }
 
@@ -46,9 +51,9 @@ spec fn pauses(quotes: Trio<Quote>) -> Int {
 spec fn Negotiation.gain(self, quotes: Trio<Quote>) -> Int { @predicted(quotes) - pauses(quotes) }
 
 spec fn Negotiation.transfers_in(self, quotes: Trio<Quote>) -> Int {
-  max(quotes.ocean.seats - @offers.ocean.stay.seats, 0)
-    + max(quotes.air.seats - @offers.air.stay.seats, 0)
-    + max(quotes.ice.seats - @offers.ice.stay.seats, 0)
+  max(quotes.ocean.crew_size - @offers.ocean.stay.crew_size, 0)
+    + max(quotes.air.crew_size - @offers.air.stay.crew_size, 0)
+    + max(quotes.ice.crew_size - @offers.ice.stay.crew_size, 0)
 }
 
 // Says that these quotes are allowed, and gain more than `best`, or as much with fewer transfers.
@@ -65,21 +70,8 @@ pub spec fn Negotiation.is_best(self, best: Deal?) -> Bool {
   every ocean: Quote, air: Quote, ice: Quote { not @beats(Trio { ocean, air, ice }, best) }
 }
 
-// Says that a lender never gains by losing a worker, since it could keep the worker idle.
-pub spec fn Offer.can_keep_workers(self) -> Bool {
-  every change in @changes {
-    if change.seats < @stay.seats {
-      any kept in @changes { kept.keeps_one_more(change) }
-    }
-  }
-}
-
 spec fn Negotiation.can_keep_workers(self) -> Bool {
   every component: Component { @offers.at(component).can_keep_workers() }
-}
-
-spec fn Quote.keeps_one_more(self, other: Quote) -> Bool {
-  @seats == other.seats + 1 and @ticks <= other.ticks and @pause <= other.pause
 }
 
 // Says that no worker rides along in a deal. By the measurements, it would gain less if a borrower
@@ -100,71 +92,8 @@ spec fn Negotiation.needs_every_transfer(self, deal: Deal) -> Bool {
   }
 }
 
-spec fn Offer.borrows_one_fewer(self, fewer: Quote, taken: Quote) -> Bool {
-  @includes(fewer) and @stay.seats <= fewer.seats and fewer.seats == taken.seats - 1
-}
-
 proof fn best_needs_every_transfer(negotiation: Negotiation, deal: Deal) {
   require negotiation.prospect is none, negotiation.can_keep_workers()
   require negotiation.allows(deal.quotes), negotiation.is_best(deal)
   claim negotiation.needs_every_transfer(deal)
-}
-
-spec fn has_rows_from(grid: Grid, first_seat: Size) -> Bool {
-  every seat in first_seat..grid.seats() { grid.cuts[seat] < grid.cuts[seat + 1] }
-}
-
-// Says that these are all true quotes for a crew of this size.
-spec fn are_quotes_for(
-  seats: Int,
-  quotes: [Quote],
-  current: Grid,
-  row_ticks: [Ticks],
-  prices: Prices,
-) -> Bool {
-  every quoted in quotes {
-    quoted.seats == seats and quoted.is_true(current, row_ticks, prices)
-  }
-}
-
-// Says that a quote describes its layout, and that any seats beyond that are its component's own.
-pub spec fn Quote.is_true(self, current: Grid, row_ticks: [Ticks], prices: Prices) -> Bool {
-  @layout.known_grid(current, row_ticks) is some(grid)
-    and grid.seats() <= @seats <= max(grid.seats(), current.seats())
-    and Quote { ..self, seats: grid.seats() }.describes(grid, current, row_ticks, prices)
-}
-
-// Says that a grid is the quote's layout, with idle seats for the rest of its crew.
-pub spec fn Quote.names(self, grid: Grid, current: Grid, row_ticks: [Ticks]) -> Bool {
-  grid.seats() == @seats
-    and @layout.known_grid(current, row_ticks) is some(working)
-    and grid.only_adds_idle_seats(working)
-}
-
-// Workers that stay with no rows change neither the time nor the pause.
-pub proof fn idling_is_free(
-  quoted: Quote,
-  grid: Grid,
-  current: Grid,
-  row_ticks: [Ticks],
-  prices: Prices,
-) {
-  require quoted.is_true(current, row_ticks, prices), quoted.names(grid, current, row_ticks)
-  claim quoted.describes(grid, current, row_ticks, prices)
-
-  if quoted.layout.known_grid(current, row_ticks) is some(working) {
-    prove every row in 0..row_ticks.size { grid.owner(row) == working.owner(row) }
-    prove if grid.seats() == working.seats() { grid.cuts == working.cuts }
-    idle_seats_take_no_time(grid, working, row_ticks, grid.seats())
-  }
-}
-
-proof fn idle_seats_take_no_time(grid: Grid, working: Grid, row_ticks: [Ticks], seats: Int) {
-  require grid.only_adds_idle_seats(working), working.rows() == row_ticks.size
-  require 1 <= seats <= grid.seats()
-  decreases seats
-  claim grid.slowest_of(row_ticks, seats)
-    == working.slowest_of(row_ticks, min(seats, working.seats()))
-
-  if seats > 1 { idle_seats_take_no_time(grid, working, row_ticks, seats - 1) }
 }

@@ -4,9 +4,9 @@
 // Only proofs use this module.
 import ./climate { Row, Ticks, Timings, World }
 import ./components { Component, Trio }
-import ./deals { Offer }
 import ./grids { Block }
 import ./messages { Action, Bid, Message, Report, Shipment }
+import ./offers { Offer }
 import ./plans { Plan, Task }
 import ./rosters { CrewSize, WorkerId }
 import ./routes { are_measured, are_right, imports, is_shipment }

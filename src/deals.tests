@@ -1,9 +1,10 @@
 import ./climate { World }
 import ./forecasts { Forecast, Lines }
 import ./foresight
-import ./grids { Block }
+import ./grids { Block, balance }
+import ./offers { offer }
 import ./samples { free }
-import ./terms { Cooldown }
+import ./terms { Cooldown, Policy, Prices }
 
 // Makes the offers of components that have four rows each, of these costs, on even grids.
 fn offers_for(
@@ -105,7 +106,7 @@ test "no other deal gains more" (
   for ocean in offers.ocean.quotes() {
     for air in offers.air.quotes() {
       for ice in offers.ice.quotes() {
-        if ocean.seats + air.seats + ice.seats != workers { continue }
+        if ocean.crew_size + air.crew_size + ice.crew_size != workers { continue }
         after = max(ocean.ticks, max(air.ticks, ice.ticks))
         best = max(best, (before - after) * remaining - ocean.pause - air.pause - ice.pause)
       }
@@ -122,7 +123,7 @@ fn settle_with(
   remaining: Size,
   cooldown: Cooldown = 0,
 ) -> Deal? {
-  sizes = trio(component => offers.at(component).stay.seats)
+  sizes = trio(component => offers.at(component).stay.crew_size)
   world = World { rows: offers.ice.row_ticks.size, columns: 1, intervals: remaining + 1 }
   forecast = Frozen.of(Forecast(lines, world, sizes.ocean + sizes.air + sizes.ice))
   measured = trio(component => offers.at(component).pace)

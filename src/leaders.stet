@@ -4,9 +4,9 @@
 import ./climate { Row, Ticks }
 import ./components { Component, Trio }
 import ./courses { Course, is_final, measured, plans_go_on }
-import ./deals { offer, slowest }
 import ./grids { Block }
 import ./messages { Action, Bid, Report, ToLeader }
+import ./offers { offer, slowest }
 import ./plans { Plan, Task }
 import ./rosters { WorkerId, one_post }
 import ./routes { are_measured, are_right }

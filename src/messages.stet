@@ -2,7 +2,7 @@
 // interval and states a fact that never changes, so a second copy does no harm.
 import ./climate { Parcel, Row, Ticks }
 import ./components { Component }
-import ./deals { Offer }
+import ./offers { Offer }
 import ./plans { Plan, Task }
 import ./rosters { WorkerId }
 

@@ -1,8 +1,9 @@
 // What everyone does in an interval, and how a deal turns one interval's plan into the next.
 import ./climate { World }
 import ./components { Component, Trio, trio }
-import ./deals { Deal, Negotiation, Offer }
+import ./deals { Deal, Negotiation }
 import ./grids { Block, Grid, balance }
+import ./offers { Offer }
 import ./outlooks { Prospect }
 import ./rosters { CrewSize, Roster, WorkerId, keeps_seats, one_post }
 import ./terms { Cooldown, Terms }
@@ -90,7 +91,7 @@ pub fn Plan.next(self, offers: Trio<Offer>, terms: Terms) -> Plan {
     some(deal) => negotiation.allows(deal.quotes)
       and negotiation.pays(deal)
       and every component: Component {
-        deal.quotes.at(component).names(
+        deal.quotes.at(component).expands_to(
           result.now.grids.at(component),
           @now.grids.at(component),
           offers.at(component).row_ticks,
@@ -100,7 +101,7 @@ pub fn Plan.next(self, offers: Trio<Offer>, terms: Terms) -> Plan {
 
   // A cooldown holds transfers back until it's over, and holds nothing else back.
   claim if every component: Component {
-    offers.at(component).stay.seats == @now.grids.at(component).seats()
+    offers.at(component).stay.crew_size == @now.grids.at(component).seats()
   } {
     result.cools_after(self, @busy_ticks(offers), terms.cooldown)
   }

@@ -1,7 +1,7 @@
 // Terms and offers that the tests of several modules start from.
 import ./climate { Ticks, World }
 import ./components { Component, trio }
-import ./deals { offer }
+import ./offers { offer }
 import ./plans { Plan }
 import ./terms { Policy, Prices, Terms }
 

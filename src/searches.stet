@@ -12,14 +12,14 @@ fn Negotiation.best_deal(self) -> Deal? {
 
   oceans = @candidates(:ocean)
   airs = @candidates(:air)
-  ices_by_seats = @candidates(:ice).group_by(ice => ice.seats)
+  ices_by_size = @candidates(:ice).group_by(ice => ice.crew_size)
   var search = Search { negotiation: self, survey: @prospect.map(prospect => Survey(prospect)) }
   for at, ocean in oceans {
     invariant search.negotiation == self and every tried in oceans[..at] {
       every air in airs { search.covers_pair(tried, air) }
     }
 
-    search.try_airs(ocean, airs, ices_by_seats)
+    search.try_airs(ocean, airs, ices_by_size)
   }
 
   search.best
@@ -33,7 +33,9 @@ fn Negotiation.candidates(self, component: Component) -> List<Quote> {
   present_ticks = @present_ticks()
   var quotes = offered.quotes()
   quotes.retain(quoted => quoted.ticks < present_ticks)
-  if not @may_transfer { quotes.retain(quoted => quoted.seats == offered.stay.seats) }
+  if not @may_transfer {
+    quotes.retain(quoted => quoted.crew_size == offered.stay.crew_size)
+  }
 
   // An outlook only knows of crew sizes, so it could favor a worker that would have no rows for
   // now.
@@ -41,17 +43,17 @@ fn Negotiation.candidates(self, component: Component) -> List<Quote> {
   quotes
 }
 
-fn Search.try_airs(edit self, ocean: Quote, airs: [Quote], ices_by_seats: Map<Size, List<Quote>>) {
+fn Search.try_airs(edit self, ocean: Quote, airs: [Quote], ices_by_size: Map<Size, List<Quote>>) {
   proved require @negotiation.is_candidate(:ocean, ocean)
   proved require every air in airs { @negotiation.is_candidate(:air, air) }
-  proved require @negotiation.groups_ices(ices_by_seats)
+  proved require @negotiation.groups_ices(ices_by_size)
   claim @goes_on_from(old self)
   claim every air in airs { @covers_pair(ocean, air) }
 
   workers = @negotiation.workers()
   for air in airs {
-    seats_left = Size.of(workers - ocean.seats - air.seats) else continue
-    ices = ices_by_seats.get(seats_left) else continue
+    workers_left = Size.of(workers - ocean.crew_size - air.crew_size) else continue
+    ices = ices_by_size.get(workers_left) else continue
     @try_ices(ocean, air, ices)
   }
 }
@@ -95,10 +97,10 @@ fn Search.foresee(edit self, deal: Deal, least: Int) -> Deal? {
   }
 }
 
-fn Deal.sizes(self) -> Trio<Size> { trio(component => @quotes.at(component).seats) }
+fn Deal.sizes(self) -> Trio<Size> { trio(component => @quotes.at(component).crew_size) }
 
 fn Negotiation.workers(self) -> Int {
-  @offers.ocean.stay.seats + @offers.air.stay.seats + @offers.ice.stay.seats
+  @offers.ocean.stay.crew_size + @offers.air.stay.crew_size + @offers.ice.stay.crew_size
 }
 
 // Returns how long an interval would take if nothing changed.
@@ -111,9 +113,9 @@ fn Negotiation.measured_saving(self, ocean: Quote, air: Quote, ice: Quote) -> In
 }
 
 fn Negotiation.count_transfers(self, ocean: Quote, air: Quote, ice: Quote) -> Int {
-  max(ocean.seats - @offers.ocean.stay.seats, 0)
-    + max(air.seats - @offers.air.stay.seats, 0)
-    + max(ice.seats - @offers.ice.stay.seats, 0)
+  max(ocean.crew_size - @offers.ocean.stay.crew_size, 0)
+    + max(air.crew_size - @offers.air.stay.crew_size, 0)
+    + max(ice.crew_size - @offers.ice.stay.crew_size, 0)
 }
 
 // The rest of this part is only for the proof that the search misses nothing.
@@ -123,12 +125,12 @@ spec fn Negotiation.is_candidate(self, component: Component, quoted: Quote) -> B
   @is_eligible(component, quoted) and quoted.ticks < @present_ticks()
 }
 
-spec fn Negotiation.groups_ices(self, by_seats: Map<Size, List<Quote>>) -> Bool {
-  (every seats, ices in by_seats {
-    every ice in ices { ice.seats == seats and @is_candidate(:ice, ice) }
+spec fn Negotiation.groups_ices(self, by_size: Map<Size, List<Quote>>) -> Bool {
+  (every size, ices in by_size {
+    every ice in ices { ice.crew_size == size and @is_candidate(:ice, ice) }
   })
     and every ice: Quote {
-      if @is_candidate(:ice, ice) { by_seats.get(ice.seats) is some(ices) and ices.has(ice) }
+      if @is_candidate(:ice, ice) { by_size.get(ice.crew_size) is some(ices) and ices.has(ice) }
     }
 }
 

@@ -1,11 +1,12 @@
 import ./climate { World }
 import ./components { trio }
 import ./crashes { Crash }
-import ./deals { Negotiation, offer }
+import ./deals { Negotiation }
 import ./forecasts { Forecast, Lines }
 import ./foresight
 import ./model
 import ./networks { Percent }
+import ./offers { offer }
 import ./plans { Allocation }
 import ./samples { plain_terms }
 import ./terms { Cooldown, Policy, Prices }

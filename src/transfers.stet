@@ -2,11 +2,12 @@
 // seats. Only proofs use this module.
 import ./climate { Ticks, Timings }
 import ./components { Component, Trio }
-import ./deals { Offer, Quote, idling_is_free, offer }
 import ./forecasts { is_pace_of }
 import ./grids { Grid }
+import ./offers { Offer, offer }
 import ./outlooks { Prospect }
 import ./plans { Allocation, Plan }
+import ./quotes { Quote, idling_is_free }
 import ./rosters { Roster, WorkerId, keeps_seats, largest_crew, one_post }
 import ./terms { Prices, Terms }
 
@@ -83,7 +84,12 @@ proof fn pause_is_price(
   prices: Prices,
 ) {
   require keeps_seats(before.roster.crews.at(component), now.roster.crews.at(component))
-  require quoted.describes(now.grids.at(component), before.grids.at(component), row_ticks, prices)
+  require quoted.is_accurate_for(
+    now.grids.at(component),
+    before.grids.at(component),
+    row_ticks,
+    prices,
+  )
   claim quoted.pause == price(before, now, component, prices)
 
   quote_is_price(before, now, component, prices)
@@ -189,12 +195,12 @@ pub proof fn moves_pay(
   require is_negotiated(next, plan, measured, offers, terms)
   claim is_justified(next, plan, measured, terms)
 
-  quote_is_true(next, plan, measured, offers, terms, :ocean)
-  quote_is_true(next, plan, measured, offers, terms, :air)
-  quote_is_true(next, plan, measured, offers, terms, :ice)
+  quote_is_accurate(next, plan, measured, offers, terms, :ocean)
+  quote_is_accurate(next, plan, measured, offers, terms, :air)
+  quote_is_accurate(next, plan, measured, offers, terms, :ice)
 }
 
-proof fn quote_is_true(
+proof fn quote_is_accurate(
   next: Plan,
   plan: Plan,
   measured: Timings,
@@ -209,7 +215,7 @@ proof fn quote_is_true(
   spec grid = next.now.grids.at(component)
   claim was.rows() == row_ticks.size and grid.rows() == row_ticks.size
   claim next.pause(component) == price(plan.now, next.now, component, terms.prices)
-  claim offers.at(component).stay.seats == was.seats()
+  claim offers.at(component).stay.crew_size == was.seats()
     and is_pace_of(offers.at(component).pace, row_ticks)
   claim if terms.policy is :lend {
     offers.at(component).pace.size == largest_crew(plan.now.roster.workers)
