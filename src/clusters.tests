@@ -4,6 +4,7 @@
 import random
 import ./climate { World }
 import ./model
+import ./ranges { OneTo3, OneTo7 }
 import ./rosters { CrewSize }
 import ./samples { plain_terms }
 import ./terms { Prices }
@@ -66,14 +67,12 @@ fn Adversary.relent(edit self) -> Trio<List<Row>> {
   panic("the nodes are stuck")
 }
 
-type Few = Int where 1 <= it <= 3
-type Several = Int where 1 <= it <= 7
 type Steps = Int where 0 <= it <= 1000
 
 test "whatever the network does, the run ends with the same plans and the model's fields" (
-  rows: Several,
-  columns: Few,
-  sizes: Trio<Few>,
+  rows: OneTo7,
+  columns: OneTo3,
+  sizes: Trio<OneTo3>,
   steps: Steps,
   seed: u32,
 ) {

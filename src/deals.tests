@@ -3,6 +3,7 @@ import ./forecasts { Forecast, Lines }
 import ./foresight
 import ./grids { Block, balance }
 import ./offers { offer }
+import ./ranges { OneTo3 }
 import ./samples { free }
 import ./terms { Cooldown, Policy, Prices }
 
@@ -85,13 +86,11 @@ test "if workers can't be transferred, rows still move, though a transfer would 
     and deal.saving == 9
 }
 
-type Few = Int where 1 <= it <= 3
-
 test "no other deal gains more" (
   costs: Trio<[u8; 5]>,
-  sizes: Trio<Few>,
+  sizes: Trio<OneTo3>,
   worker_price: u8,
-  row_price: Few,
+  row_price: OneTo3,
   remaining: u8,
 ) {
   workers = sizes.ocean + sizes.air + sizes.ice
@@ -169,10 +168,10 @@ test "a worker isn't transferred to be idle until the forecast needs it" {
 test "with a forecast, no other deal gains more, or as much with fewer transfers" (
   costs: Trio<[u8; 4]>,
   later: Trio<[u8; 4]?>,
-  starts: Trio<Few>,
-  sizes: Trio<Few>,
+  starts: Trio<OneTo3>,
+  sizes: Trio<OneTo3>,
   worker_price: u8,
-  row_price: Few,
+  row_price: OneTo3,
   wait: u8,
 ) {
   workers = sizes.ocean + sizes.air + sizes.ice

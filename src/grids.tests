@@ -1,3 +1,5 @@
+import ./ranges { OneTo5 }
+
 expect balance([1, 1, 1, 1, 1, 1], 3).cuts == [0, 2, 4, 6]
 expect balance([9, 8, 1, 1, 1, 1, 8, 9], 4).cuts == [0, 1, 4, 7, 8]
 
@@ -26,9 +28,8 @@ fn fastest(row_ticks: [Ticks], seats: Int) -> Int {
 }
 
 type FewRows = List<u8> where it.size <= 10
-type FewSeats = Int where 1 <= it <= 5
 
-test "no other cuts are faster" (costs: FewRows, seats: FewSeats) {
+test "no other cuts are faster" (costs: FewRows, seats: OneTo5) {
   row_ticks = costs.map(cost => Ticks(cost))
   expect balance(row_ticks, seats).ticks(row_ticks) == fastest(row_ticks, seats)
 }

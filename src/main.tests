@@ -2,6 +2,7 @@
 import server/scenarios { CommandResult, run_command, write_file }
 import ./foresight
 import ./model
+import ./ranges { OneTo5 }
 
 fn with_tool(scene: fn()) { scenarios.run(main, autostart: false, scene) }
 
@@ -140,7 +141,6 @@ test "a change that only moves rows lists just that component's blocks" with sce
         ice    w4:0-1 w5:2-3 w6:idle
       Interval 8: only rows move; predicted saving 2, cost 0
         ice    w4:0 w5:1-2 w6:3
-
 
       """)
   })
@@ -382,13 +382,12 @@ test "a forecast with no line in the run still holds a transfer to the present c
   })
 }
 
-type Few = Int where 1 <= it <= 5
 type Cheap = Int where 0 <= it <= 40
 
 test "with its own timings as the forecast, every transfer's hindsight exceeds its cost" (
-  rows: Few,
-  thaw: Few,
-  sizes: Trio<Few>,
+  rows: OneTo5,
+  thaw: OneTo5,
+  sizes: Trio<OneTo5>,
   price: Cheap,
 ) with scenarios {
   arguments = "--rows {rows + 2} --columns 2 --intervals 18 --thaw {3 * thaw} --worker-cost {price}"
@@ -566,9 +565,9 @@ test "larger crews follow a forecast for all three components through a cooldown
 }
 
 test "whatever the cooldown, hindsight is the plain model's, and with foresight exceeds the cost" (
-  rows: Few,
-  thaw: Few,
-  sizes: Trio<Few>,
+  rows: OneTo5,
+  thaw: OneTo5,
+  sizes: Trio<OneTo5>,
   price: Cheap,
   cooldown: u8,
   has_foresight: Bool,
@@ -643,7 +642,7 @@ test "whatever the options, a forecast is refused as empty just when it has only
   after: List<Piece>,
   has_mark: Bool,
   policy: Policy,
-  output: Few,
+  output: OneTo5,
 ) with scenarios {
   mark = if has_mark { "\u{feff}" } else { "" }
   var forecast = mark + before.map(piece => piece.bytes).join("")

@@ -1,6 +1,7 @@
 import ./climate { World }
 import ./forecasts { Lines }
 import ./foresight
+import ./ranges { OneTo5, OneTo9 }
 
 // The ocean lends the ice a worker. Each component has two rows, which were measured at 2 ticks.
 fn outlook_of_loan(lines: Lines, first: Size, cooldown: Cooldown = 0) -> i128 {
@@ -59,16 +60,14 @@ test "the largest forecast doesn't overflow" {
     == i128(500_000_000) * most * most
 }
 
-type Few = Int where 1 <= it <= 5
-type Several = Int where 1 <= it <= 9
-data Drawn { interval: Several, component: Component, ticks: [u8; 4], is_even: Bool }
+data Drawn { interval: OneTo9, component: Component, ticks: [u8; 4], is_even: Bool }
 
 test "an outlook is the plain model's" (
   drawn: List<Drawn>,
   costs: Trio<[u8; 4]>,
-  first: Few,
-  present: Trio<Few>,
-  proposed: Trio<Few>,
+  first: OneTo5,
+  present: Trio<OneTo5>,
+  proposed: Trio<OneTo5>,
   wait: u8,
 ) {
   cooldown = each(0, 8 * Int(wait))

@@ -1,6 +1,7 @@
 import random
 import tasks
 import ./climate { Positive, Ticks }
+import ./ranges { OneTo6 }
 import ./samples { negotiate, negotiate_with_slow, plain_terms }
 import ./terms { Policy, Prices }
 
@@ -39,13 +40,12 @@ test "exactly the cooldown is enough, counting regridding and computing that ove
   expect negotiate_with_slow(lent, terms, each(:ocean, :air)).transfers_workers() == is_enough
 }
 
-type Few = Int where 1 <= it <= 6
 type Cheap = Int where 0 <= it <= 20
 
 // Negotiates a run in which the ice rows' costs are drawn afresh for each interval.
 fn erratic_plans(
   rows: Positive,
-  sizes: Trio<Few>,
+  sizes: Trio<OneTo6>,
   policy: Policy,
   prices: Prices,
   seed: u32,
@@ -65,9 +65,9 @@ fn erratic_plans(
 }
 
 test "every worker that's transferred is given rows" (
-  rows: Few,
-  sizes: Trio<Few>,
-  worker_price: Few,
+  rows: OneTo6,
+  sizes: Trio<OneTo6>,
+  worker_price: OneTo6,
   row_price: Cheap,
   seed: u32,
 ) {
@@ -83,8 +83,8 @@ test "every worker that's transferred is given rows" (
 }
 
 test "lending is just reshaping if no transfer could pay" (
-  rows: Few,
-  sizes: Trio<Few>,
+  rows: OneTo6,
+  sizes: Trio<OneTo6>,
   row_price: Cheap,
   seed: u32,
 ) {

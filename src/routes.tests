@@ -1,14 +1,13 @@
 import ./components { Trio, trio }
 import ./grids { Block }
+import ./ranges { OneTo4 }
 import ./rosters { CrewSize }
 import ./samples { free, negotiate, plain_terms }
 
-type Few = Int where 1 <= it <= 4
-
 test "a worker waits for just those who send to it" (
-  sizes: Trio<Few>,
+  sizes: Trio<OneTo4>,
   costs: Trio<[u8; 5]>,
-  rows: Few,
+  rows: OneTo4,
 ) {
   world = World { rows: rows + 1, columns: 1, intervals: 2 }
   first = Plan.first(world, trio(component => CrewSize(sizes.at(component))))

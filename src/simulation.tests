@@ -8,6 +8,7 @@ import ./model
 import ./networks { Percent }
 import ./offers { offer }
 import ./plans { Allocation }
+import ./ranges { OneTo4, OneTo9 }
 import ./samples { plain_terms }
 import ./terms { Cooldown, Policy, Prices }
 
@@ -103,19 +104,17 @@ fn Run.audit(self, terms: Terms, lines: Lines? = none) {
   }
 }
 
-type Few = Int where 1 <= it <= 4
-type Several = Int where 1 <= it <= 9
 type Lossy = Int where 0 <= it <= 60
 
 test "any policy under any faults gives the model's fields and exchanged totals, by the same plans" (
-  rows: Several,
-  columns: Few,
-  intervals: Several,
-  thaw: Several?,
-  sizes: Trio<Few>,
+  rows: OneTo9,
+  columns: OneTo4,
+  intervals: OneTo9,
+  thaw: OneTo9?,
+  sizes: Trio<OneTo4>,
   policy: Policy,
-  price: Few,
-  delay: Several,
+  price: OneTo4,
+  delay: OneTo9,
   loss: Lossy,
   repeats: Percent,
   crash_rate: Percent,
@@ -146,7 +145,7 @@ fn Setup.with_forecast(self, lines: Lines) -> Setup {
 }
 
 // These runs are long enough for the ice to borrow, and most have a thaw.
-fn small_ice_age(rows: Few, thaw: Several, sizes: Trio<Few>, price: Several) -> Setup {
+fn small_ice_age(rows: OneTo4, thaw: OneTo9, sizes: Trio<OneTo4>, price: OneTo9) -> Setup {
   world = World { rows: rows + 2, columns: 2, intervals: 14, thaw: thaw + 6 }
   crews = trio(component => CrewSize(sizes.at(component)))
   Setup {
@@ -161,10 +160,10 @@ fn Setup.with_faults(self, seed: u32) -> Setup {
 }
 
 test "a wrong forecast under faults changes no cell or total, and allows no unpaid transfer" (
-  rows: Few,
-  thaw: Several,
-  sizes: Trio<Few>,
-  price: Several,
+  rows: OneTo4,
+  thaw: OneTo9,
+  sizes: Trio<OneTo4>,
+  price: OneTo9,
   seed: u32,
 ) {
   plain = small_ice_age(rows, thaw, sizes, price)
@@ -228,10 +227,10 @@ fn Run.audit_cooldown(self, terms: Terms) -> List<Int> {
 }
 
 test "under any faults, a run only reshapes during a cooldown, and lends as usual outside one" (
-  rows: Few,
-  thaw: Several,
-  sizes: Trio<Few>,
-  price: Several,
+  rows: OneTo4,
+  thaw: OneTo9,
+  sizes: Trio<OneTo4>,
+  price: OneTo9,
   cooldown: u8,
   has_forecast: Bool,
   seed: u32,
@@ -248,10 +247,10 @@ test "under any faults, a run only reshapes during a cooldown, and lends as usua
 }
 
 test "under any faults, a forecast only counts a saving where workers could be given back" (
-  rows: Few,
-  thaw: Several,
-  sizes: Trio<Few>,
-  price: Few,
+  rows: OneTo4,
+  thaw: OneTo9,
+  sizes: Trio<OneTo4>,
+  price: OneTo4,
   cooldown: u8,
   seed: u32,
 ) {
