@@ -384,25 +384,6 @@ test "a forecast with no line in the run still holds a transfer to the present c
 
 type Cheap = Int where 0 <= it <= 40
 
-test "with its own timings as the forecast, every transfer's hindsight exceeds its cost" (
-  rows: OneTo5,
-  thaw: OneTo5,
-  sizes: Trio<OneTo5>,
-  price: Cheap,
-) with scenarios {
-  arguments = "--rows {rows + 2} --columns 2 --intervals 18 --thaw {3 * thaw} --worker-cost {price}"
-    + " --row-cost {price % 3} --ocean {sizes.ocean} --air {sizes.air} --ice {sizes.ice}"
-  with_tool(() => {
-    result = run_with_forecast("{arguments} --report transfers", own_timings(arguments))
-    expect result.exit_code == 0
-    for line in result.stdout.lines()[1..] {
-      [_, _, _, _, cost, predicted, hindsight] =
-        line.split(',').filter_map(field => field.to_int()) else panic("a line has seven numbers")
-      expect cost < predicted <= hindsight
-    }
-  })
-}
-
 test "a cooldown spaces the transfers out, whatever the faults or delays" with scenarios {
   rough = each("", faults, "--delay 500", "--crash w5@1000 --downtime 9000")
   with_tool(() => {
@@ -569,12 +550,13 @@ test "whatever the cooldown, hindsight is the plain model's, and with foresight 
   thaw: OneTo5,
   sizes: Trio<OneTo5>,
   price: Cheap,
-  cooldown: u8,
-  has_foresight: Bool,
+  wait: u8,
 ) with scenarios {
+  cooldown = each(0, 2 * Int(wait))
+  has_foresight = each(false, true)
   arguments = "--rows {rows + 2} --columns 2 --intervals 18 --thaw {3 * thaw} --worker-cost {price}"
     + " --row-cost {price % 3} --ocean {sizes.ocean} --air {sizes.air} --ice {sizes.ice}"
-    + " --cooldown {2 * Int(cooldown)}"
+    + " --cooldown {cooldown}"
   costs = model.costs(rows + 2, 2, 18, 3 * thaw)
   var taken = List<foresight.Line>()
   for done, parts in costs {
@@ -593,18 +575,11 @@ test "whatever the cooldown, hindsight is the plain model's, and with foresight 
     expect result.exit_code == 0
     var crews: List<Int> = [sizes.ocean, sizes.air, sizes.ice]
     for line in result.stdout.lines()[1..] {
-      [first, ocean, air, ice, cost, _, hindsight] =
+      [first, ocean, air, ice, cost, predicted, hindsight] =
         line.split(',').filter_map(field => field.to_int()) else panic("a line has seven numbers")
-      expect hindsight == foresight.outlook(
-        taken,
-        costs[0],
-        first,
-        18,
-        crews,
-        [ocean, air, ice],
-        2 * Int(cooldown),
-      )
-      if has_foresight { expect hindsight > cost }
+      expect hindsight
+        == foresight.outlook(taken, costs[0], first, 18, crews, [ocean, air, ice], cooldown)
+      if has_foresight { expect cost < predicted <= hindsight }
       crews = [ocean, air, ice]
     }
   })
