@@ -147,7 +147,7 @@ A node saves what others may rely on before it tells them, and keeps asking for 
 A run of 720 by 1,440 cells, 120 workers and 100 intervals takes about 10 seconds, and about as long
 with its own timings as the forecast or with either report. The negotiation's time grows with the
 square of the number of workers. With up to 10,000 rows of 12 cells and 40 intervals, 5,000 workers
-fit in 1 GB, whatever the crews and prices. Those in slow/crowds.sh take about 50 MB.
+fit in 1 GB, whatever the crews and prices. Those in slow/memory.sh take about 50 MB.
 
 **A forecast** that changes in every interval usually adds little. With 360 rows, 120 workers and 5,000
 intervals, a run takes about 20 seconds with no forecast, and little more if the ice's line changes

@@ -1,5 +1,5 @@
-// A plain model of a deal's outlook, in the ticket's words. It calls nothing of the program's, and
-// numbers the components as model.tests does.
+// A plain model of a deal's outlook, as README.md defines it. It calls nothing of the program's,
+// and numbers the components as model.tests does.
 import ./forecasts { Lines }
 
 // `ticks` has a number for each row, or one for every row.

@@ -1,6 +1,6 @@
 #!/bin/sh
-# Runs the built program, $PROGRAM, with 5,000 workers, which have to fit in 1 GB. This run is cut
-# short, and slow/crowds.sh has longer ones.
+# Runs the built program, $PROGRAM, with 5,000 workers, which have to fit in 1 GB. The default run
+# is cut short, and slow/memory.sh passes the options for longer ones.
 set -eu
 
 if ! /usr/bin/time -f %M true 2> /dev/null; then
@@ -8,7 +8,9 @@ if ! /usr/bin/time -f %M true 2> /dev/null; then
   exit 0
 fi
 
-/usr/bin/time -f %M -o kilobytes "$PROGRAM" --rows 10000 --intervals 7 --ocean 500 --air 500 --ice 4000 > out
+if [ $# = 0 ]; then set -- --intervals 7 --ocean 500 --air 500 --ice 4000; fi
+
+/usr/bin/time -f %M -o kilobytes "$PROGRAM" --rows 10000 "$@" > out
 grep -q '^Total water' out
-echo "It took $(cat kilobytes) KB."
+echo "$(cat kilobytes) KB for $*"
 test "$(cat kilobytes)" -lt 976000

@@ -1,6 +1,7 @@
 #!/bin/sh
-# Runs the built program, $PROGRAM, with forecasts that change in every interval. Each may take at
-# most three times as much processor time as no forecast does. slow/seasons.sh makes the runs longer.
+# Times the built program, $PROGRAM, with forecasts that change in every interval. Each may take at
+# most three times as much processor time as no forecast does. slow/forecast_time.sh makes the runs
+# longer.
 set -eu
 
 intervals=${INTERVALS:-1200}
