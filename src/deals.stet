@@ -1,6 +1,5 @@
 // Chooses the deal that follows an interval, which takes one quote from each component's offer.
-// src/bargains.stet has the rules for that choice, and src/searches.stet has the code that makes
-// it.
+// src/bargains.stet has the rules for that choice, and src/searches.stet has the code.
 part bargains, searches
 
 import ./climate { Ticks }

@@ -90,6 +90,7 @@ pub proof fn measurements_are_unused(one: Prospect, other: Prospect, sizes: Trio
   require one.forecast.is_complete(), other == Prospect { ..one, measured: other.measured }
   claim one.outlook(sizes) == other.outlook(sizes)
 
+  // Each outlook only depends on its steps, and those are the same.
   outlook_is_best_ahead(one, sizes)
   outlook_is_best_ahead(other, sizes)
   prove one.outlook_steps(sizes) == other.outlook_steps(sizes)
